@@ -1,0 +1,14 @@
+# Notes
+
+## Open questions
+- **What is "one language"?** Here it's one grammar file. Two files, or two versions of one file, aren't checked against each other.
+- **When is wording "the same"?** Here, when it differs only in case, spaces, dashes, commas, invisible characters or Unicode encoding. Nobody should have to tell two amounts apart by those.
+- **If two amounts share a wording, may one of them keep it?** Here neither does, since it doesn't read back as exactly one amount.
+- **Can an amount be negative, as a refund might be?** Here it can't.
+
+## Rules that must always hold
+1. A phrase that's released reads back as exactly my amount, to the paisa, and as no other.
+2. If my language lacks a word that a phrase needs, I get no phrase. The gap is never skipped, or filled from another language.
+3. Two different amounts never get the same released wording in one language.
+4. The amount that's spelled is the one that I typed. It's never rounded or guessed at.
+5. If a phrase has all its words and only one meaning, I get it, whatever else is wrong with the grammar's words.
