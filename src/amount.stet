@@ -18,17 +18,24 @@ pub table BadAmount | message: Str {
 // Reads rupees with up to two decimal places, such as "150000.5" or "1,50,000.50".
 pub fn from_figures(text: Str) -> Amount {
   (whole, fraction) = text.cut('.')
-  digits = whole.replace(",", "")
+  rupees = whole_number(whole)
   decimals = fraction else "00"
-  if not is_digits(digits) or not is_digits(decimals) { fail BadAmount.not_figures }
+  if not is_digits(decimals) { fail BadAmount.not_figures }
   if decimals.size > 2 { fail BadAmount.too_precise }
+  "{rupees}{decimals.pad_end(2, '0')}".to_int() else fail BadAmount.too_large
+}
+
+// Reads "150000" or "1,50,000".
+pub fn whole_number(text: Str) -> Natural {
+  digits = text.replace(",", "")
+  if not is_digits(digits) { fail BadAmount.not_figures }
 
   // Whoever typed "1,50" or "0,500" may have meant a decimal comma.
-  if whole.has(',') and (whole != with_indian_commas(digits) or whole.starts_with("0")) {
+  if text.has(',') and (text != with_indian_commas(digits) or text.starts_with("0")) {
     fail BadAmount.misplaced_comma
   }
 
-  "{digits}{decimals.pad_end(2, '0')}".to_int() else fail BadAmount.too_large
+  digits.to_int() else fail BadAmount.too_large
 }
 
 // Writes an amount as rupees, such as "1,50,000.50".

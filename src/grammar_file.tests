@@ -1,0 +1,56 @@
+import ./samples { english, english_text, english_with }
+
+test "a grammar has words, and a rule for each number" {
+  language = english()
+  expect language.words.get("lakh")?.text == "Lakh"
+  expect language.forms[0].rule_for(99_999)?.unit == 1_000
+  expect language.forms[0].rule_for(100_000)?.unit == 100_000
+}
+
+test "a file from Windows is the same grammar" {
+  expect parse("\u{feff}" + english_text.replace("\n", "\r\n")) == english()
+}
+
+test "a word that's left blank is missing" {
+  expect not english_with([("lakh = Lakh", "lakh =")]).words.has("lakh")
+}
+
+test "a mistake in the layout is reported with its line" {
+  for (text, expected) in [
+    ("", bad(none, "there's no [words] section")),
+    ("[words]", bad(none, "there's no [amount] section")),
+    ("1 = one", bad(1, "expected a section, such as [words]")),
+    ("[words]\n\none", bad(3, "expected [SECTION] or KEY = VALUE")),
+    ("[words]\n[words]", bad(2, "[words] is repeated")),
+    ("[words]\n1 =\n1 = one", bad(3, "1 is repeated")),
+    ("[words]\nLakh = lakh", bad(2, "a key is made of a-z, 0-9, _ and .")),
+    ("[words]\n1 = \u{200b}", bad(2, "a word has to be visible and safe to print")),
+    ("[words]\n1 = one // check this", bad(2, "a comment needs a line of its own")),
+    ("[words]\n[amount]", bad(2, "[amount] needs a line for each of rupees, paise and both")),
+    ("[words]\n[amount]\ncents = a", bad(3, "expected rupees, paise or both")),
+    ("[words]\n[number]\n[amount]\nboth = \{rupees}", bad(4, "the pattern leaves out the paise")),
+  ] {
+    expect parse(text) fails BadGrammar { line, message } and bad(line, message) == expected
+  }
+}
+
+test "a rule is refused if it could loop, lose part of a number or contradict another" {
+  for (rules, expected) in [
+    (`1.. = {count}`, "a rule with no unit can only use a form that's above its own"),
+    (`0..99 by 10 = #0 | #0 {rest}`, "the unit has to be from 2 up to the rule's lowest number"),
+    (`5.. by 1 = {count} | # {rest}`, "the unit has to be from 2 up to the rule's lowest number"),
+    (`1..9 = few`, "the pattern leaves out the count"),
+    (`10..20 by 10 = ten | ten {rest}`, "the pattern leaves out the count"),
+    (`20..99 by 10 = #0 | #0`, "the pattern leaves out the rest"),
+    (`20..99 by 10 = #0`, "a rule with a unit needs two patterns: WITHOUT REST | WITH REST"),
+    (`20..99 by 10 = #0 {rest} | #0 {rest}`, "the first pattern has no rest to say"),
+    (`1..9 = # {rest}`, "a rule with no unit has no rest"),
+    (`9..1 = #`, "9..1 runs backward"),
+    (`1 to 9 or so = #`, "expected NUMBER, LOW..HIGH or LOW..HIGH by UNIT"),
+    (`100,000 = lakh`, `expected a number such as 100000 or 1,00,000, and not "100,000"`),
+    ("1..9 = #\n9..19 = #", "this overlaps the rule on line 2"),
+    ("1..9 = #\n5 = a\n5 = b", "this overlaps the rule on line 3"),
+  ] {
+    expect parse("[number]\n{rules}") fails BadGrammar { message, .. } and message == expected
+  }
+}

@@ -1,0 +1,22 @@
+// Grammars for the other tests.
+import ./grammar { Grammar }
+import ./grammar_file
+
+pub const english_text: Str = embed "../grammars/english.grammar"
+
+// The English grammar's text, with the first of each pair replaced by the second.
+pub fn english_text_with(changes: [(Str, Str)]) -> Text {
+  var text: Text = english_text
+  for (before, after) in changes {
+    if not text.contains(before) { panic("the English grammar has the text to be replaced") }
+    text = text.replace(before, after)
+  }
+
+  text
+}
+
+pub fn english_with(changes: [(Str, Str)]) -> Grammar {
+  grammar_file.parse(english_text_with(changes))
+}
+
+pub fn english() -> Grammar { grammar_file.parse(english_text) }
