@@ -48,5 +48,5 @@ lakh = Lakh
 crore = Crore
 rupees = Rupees
 paise = Paise
-and = And
+and = and
 only = Only

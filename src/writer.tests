@@ -1,0 +1,29 @@
+import ./samples { english, english_with }
+import ./vocabulary { MissingWord }
+
+test "the English grammar words any amount as the C module does" (total: Amount) {
+  expect draft(english(), total) == Legacy.fixed_wording(total)
+}
+
+test "an irregular form wins over the regular rule, even inside a larger number" {
+  language = english_with([("[words]", "12 = dozen\n[words]\ndozen = A Dozen")])
+  expect draft(language, 1_200) == "Rupees A Dozen Only"
+  expect draft(language, 120_001_300) == "Rupees A Dozen Lakh Thirteen Only"
+}
+
+test "the grammar chooses the order" {
+  language = english_with([
+    (`#0 {rest}`, `{rest}-and-#0`),
+    (`{count} lakh`, `lakh {count}`),
+    (`rupees {rupees} only`, `{rupees} rupees`),
+  ])
+
+  expect draft(language, 240_000_000) == "Lakh Four-and-Twenty Rupees"
+}
+
+test "a missing word or rule stops only the phrases that need it" {
+  language = english_with([("lakh = Lakh", ""), ("0..19", "0..18")])
+  expect draft(language, 10_000_000) fails MissingWord { key: "lakh" }
+  expect draft(language, 11_900) fails MissingRule { form: "number", number: 19 }
+  expect draft(language, 1_000_000_000) == "Rupees One Crore Only"
+}
