@@ -93,11 +93,10 @@ fn parse_amounts(section: Section, form_names: [Text]) -> Form {
     }
   }
 
-  (some(rupees), some(paise), some(both)) = (
-    found.get(:rupees),
-    found.get(:paise),
-    found.get(:both),
-  ) else fail bad(section.line, "[amount] needs a line for each of rupees, paise and both")
+  incomplete = bad(section.line, "[amount] needs a line for each of rupees, paise and both")
+  rupees = found.get(:rupees) else fail incomplete
+  paise = found.get(:paise) else fail incomplete
+  both = found.get(:both) else fail incomplete
 
   unit = paise_per_rupee
   Form {
