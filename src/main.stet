@@ -6,12 +6,15 @@ import system
 import ./amount { figures }
 import ./grammar { Grammar }
 import ./grammar_file
+import ./reader
 import ./release { Released }
 
 // Spells out rupee amounts by a language's grammar, and reads each phrase back to check it.
 type Command =
   // spell out the amounts, or else each line of standard input
   | spell(grammar: cli.File, amounts: List<Text>)
+  // print the amount that a phrase means
+  | read(grammar: cli.File, phrase: Text)
 
 Command is cli.Cli
 
@@ -30,6 +33,7 @@ fn main() -> u8 {
 fn run(command: Command) -> Bool {
   match command {
     :spell(file, amounts) => spell_all(load(file), amounts)
+    :read(file, phrase) => read_phrase(load(file), phrase)
   }
 }
 
@@ -83,3 +87,14 @@ fn spell(grammar: Grammar, text: Str) -> Bool {
 
 // The figures come first, so that a withheld line can't shift phrases onto the wrong amounts.
 fn receipt_line(released: Released) -> Text { "{figures(released.amount)}\t{released.phrase}" }
+
+fn read_phrase(grammar: Grammar, phrase: Str) -> Bool {
+  reading = reader.read_back(grammar, phrase)
+  match reading {
+    :exactly(total) => Console.print(figures(total))
+    :ambiguous(a, b) => complain("the phrase could mean {figures(a)} or {figures(b)}")
+    :no_amount => complain("the phrase isn't an amount in this grammar")
+  }
+
+  reading is :exactly(_)
+}

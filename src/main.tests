@@ -55,3 +55,20 @@ test "a grammar that can't be used ends the run with 2" with scenarios {
     expect run_command("spell").exit_code == 2
   })
 }
+
+test "read prints an amount only if the phrase has exactly one" with scenarios {
+  with_tool(() => {
+    expect run_command("read en 'rupees two crore and five paise only'")
+      == CommandResult { stdout: "2,00,00,000.05\n" }
+    expect run_command("read en 'rupees two million only'") == CommandResult {
+      exit_code: 1,
+      stderr: "rupee-words: the phrase isn't an amount in this grammar\n",
+    }
+
+    write_file("draft", english_text_with([("Seventy", "Sixty")]))
+    expect run_command("read draft 'Rupees Sixty Only'") == CommandResult {
+      exit_code: 1,
+      stderr: "rupee-words: the phrase could mean 60.00 or 70.00\n",
+    }
+  })
+}
