@@ -8,6 +8,7 @@ import ./grammar { Grammar }
 import ./grammar_file
 import ./reader
 import ./release { Released }
+import ./reports { Report }
 
 // Spells out rupee amounts by a language's grammar, and reads each phrase back to check it.
 type Command =
@@ -15,6 +16,8 @@ type Command =
   | spell(grammar: cli.File, amounts: List<Text>)
   // print the amount that a phrase means
   | read(grammar: cli.File, phrase: Text)
+  // show where the wording differs from the old C module's, at the grouping boundaries
+  | compare(grammar: cli.File)
 
 Command is cli.Cli
 
@@ -34,6 +37,7 @@ fn run(command: Command) -> Bool {
   match command {
     :spell(file, amounts) => spell_all(load(file), amounts)
     :read(file, phrase) => read_phrase(load(file), phrase)
+    :compare(file) => print_report(reports.compare(load(file)))
   }
 }
 
@@ -97,4 +101,10 @@ fn read_phrase(grammar: Grammar, phrase: Str) -> Bool {
   }
 
   reading is :exactly(_)
+}
+
+fn print_report(report: Report) -> Bool {
+  for finding in report.findings { Console.print(finding) }
+  Console.print(report.summary)
+  report.findings.is_empty()
 }

@@ -72,3 +72,22 @@ test "read prints an amount only if the phrase has exactly one" with scenarios {
     }
   })
 }
+
+test "compare lists the boundaries whose wording would change" with scenarios {
+  with_tool(() => {
+    expect run_command("compare en") == CommandResult { stdout: "compared 92 amounts: 0 changed\n" }
+
+    write_file("short", english_text_with([(`paise = rupees {rupees} and`, "paise =")]))
+    stdout = """
+      0.01
+        old: Rupees Zero and One Paise Only
+        new: One Paise Only
+      0.99
+        old: Rupees Zero and Ninety Nine Paise Only
+        new: Ninety Nine Paise Only
+      compared 92 amounts: 2 changed
+
+      """
+    expect run_command("compare short") == CommandResult { exit_code: 1, stdout }
+  })
+}
