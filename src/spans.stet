@@ -20,6 +20,25 @@ pub fn Span.overlap(self, other: Span) -> Span? {
   Span.of(max(@low, other.low), min(@high, other.high))
 }
 
+// The runs of this span's numbers that are in none of the holes, in order.
+pub fn Span.without(self, holes: [Span]) -> List<Span> {
+  var runs = List<Span>(), next: Natural = @low
+  for hole in holes.filter_map(each => @overlap(each)).sorted_by(each => each.low) {
+    if Span.of(next, hole.low - 1) is some(run) { runs.push(run) }
+    if hole.high == @high { return runs }
+    next = max(next, hole.high + 1)
+  }
+
+  runs.push(Span { low: next, high: @high })
+  runs
+}
+
+// The same numbers, in order and in as few spans as possible.
+pub fn merged(spans: [Span]) -> List<Span> {
+  everything = Span.from(0)
+  everything.without(everything.without(spans))
+}
+
 // The numbers `count * unit + rest`, for each of the counts with each of the rests.
 pub data Block { counts: Span, rests: Span }
 
