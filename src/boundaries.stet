@@ -27,6 +27,29 @@ pub fn grouping_boundaries(grammar: Grammar) -> List<Amount> {
   amounts_among(candidates)
 }
 
+// An Indian group has two digits, so this many counts show all that a rule does with one.
+const counts_per_rule = 100
+
+// The grouping boundaries, every amount below two rupees, and the first multiples of each rule's
+// unit with the rupee after each. They're in order.
+pub fn samples(grammar: Grammar) -> List<Amount> {
+  var candidates = grouping_boundaries(grammar).map(total => i128(total))
+  for paise in 0..2 * paise_per_rupee { candidates.push(paise) }
+
+  for form in grammar.forms {
+    for rule in form.rules {
+      first = i128(rule.numbers.low / rule.unit)
+      for step in 0..counts_per_rule {
+        rupees = (first + step) * rule.unit
+        if rupees > rule.numbers.high { break }
+        candidates.extend([rupees * paise_per_rupee, (rupees + 1) * paise_per_rupee])
+      }
+    }
+  }
+
+  amounts_among(candidates)
+}
+
 // Some candidates are below zero or past the largest amount.
 fn amounts_among(candidates: [i128]) -> List<Amount> {
   var amounts = candidates.filter_map(paise => Amount.of(paise)).sorted()

@@ -16,6 +16,8 @@ type Command =
   | spell(grammar: cli.File, amounts: List<Text>)
   // print the amount that a phrase means
   | read(grammar: cli.File, phrase: Text)
+  // list a grammar's missing and ambiguous wording
+  | check(grammar: cli.File)
   // show where the wording differs from the old C module's, at the grouping boundaries
   | compare(grammar: cli.File)
 
@@ -37,6 +39,7 @@ fn run(command: Command) -> Bool {
   match command {
     :spell(file, amounts) => spell_all(load(file), amounts)
     :read(file, phrase) => read_phrase(load(file), phrase)
+    :check(file) => print_report(reports.check(load(file)))
     :compare(file) => print_report(reports.compare(load(file)))
   }
 }

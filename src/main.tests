@@ -91,3 +91,19 @@ test "compare lists the boundaries whose wording would change" with scenarios {
     expect run_command("compare short") == CommandResult { exit_code: 1, stdout }
   })
 }
+
+test "check lists missing and ambiguous wording" with scenarios {
+  with_tool(() => {
+    expect run_command("check en") == CommandResult { stdout: "tried 912 amounts: 0 withheld\n" }
+
+    write_file("draft", english_text_with([
+      ("[words]", "1,00,00,002 = rare\n2,00,00,000 = 1 crore\n[words]"),
+    ]))
+    checked = run_command("check draft")
+    expect checked.exit_code == 1
+    expect checked.stdout.lines()[..2] == [
+      "missing: the word for rare",
+      `ambiguous: 1,00,00,000.00 is "Rupees One Crore Only", but its wording could also mean 2,00,00,000.00`,
+    ]
+  })
+}

@@ -1,9 +1,12 @@
 // Reports for whoever writes a grammar.
 import ./amount { figures }
 import ./boundaries
+import ./coverage
 import ./grammar { Grammar }
 import ./legacy { Legacy }
 import ./release
+import ./vocabulary
+import ./writer
 
 pub data Report { findings: List<Text>, summary: Text }
 
@@ -22,4 +25,31 @@ pub fn compare(grammar: Grammar) -> Report {
 
   summary = "compared {amounts.size} amounts: {findings.size} changed"
   Report { findings, summary }
+}
+
+// Lists all the wording that's missing, and the sample phrases that don't read back.
+pub fn check(grammar: Grammar) -> Report {
+  missing = coverage.gaps(grammar).map(gap => "missing: {gap.description()}")
+
+  amounts = boundaries.samples(grammar)
+  var unclear = List<Text>(), listed = Set<Text>(), withheld = 0
+  for total in amounts {
+    _ = release.release(grammar, total) catch e {
+      withheld += 1
+      label = match e {
+        :missing_word(_) | :missing_rule(_, _) => continue
+        :ambiguous(_) => "ambiguous"
+        :misread(_) | :unreadable => "wrong"
+      }
+
+      // Amounts that share a phrase are one finding.
+      phrase = writer.draft(grammar, total) catch _ { panic("this phrase was just written") }
+      if listed.add(vocabulary.letters_of(phrase)) {
+        unclear.push("{label}: {figures(total)} is \"{phrase}\", but {e.reason()}")
+      }
+    }
+  }
+
+  summary = "tried {amounts.size} amounts: {withheld} withheld"
+  Report { findings: missing + unclear, summary }
 }
