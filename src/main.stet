@@ -1,5 +1,5 @@
 // The command line. It exits with 1 if it has something to object to in an amount or a phrase, and
-// with 2 if it couldn't use its arguments, its grammar or its input.
+// with 2 if it couldn't use its arguments, its grammar, its input or its output.
 import cli
 import io
 import system
@@ -29,6 +29,12 @@ fn main() -> u8 {
   command = cli.read<Command>("rupee-words") catch e { return cli.report(e) }
   is_clean = run(command) catch e {
     complain(e.message)
+    return 2
+  }
+
+  // The runtime only reports lost output after an exit code of 0, and 1 must not hide it.
+  if Stdout.flush() is :failed(_) {
+    complain("some output couldn't be written")
     return 2
   }
 

@@ -13,3 +13,11 @@ code=0
 test "$code" = 1
 test ! -s out
 grep -q 'the word for lakh is missing' err
+
+# Lost output is reported, even when an amount was refused too.
+if [ -e /dev/full ]; then
+  code=0
+  "$PROGRAM" spell no-lakh.grammar 100000 5 > /dev/full 2> err || code=$?
+  test "$code" = 2
+  grep -q "some output couldn't be written" err
+fi
