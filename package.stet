@@ -4,4 +4,7 @@ stet 55 sha384:26ddffcae810c9e652173bd82c143449b901fbec22662ef3d37be99e9c436ea6b
 limits src/main.stet
   may read args
 
+  // The old English wording is only for comparison, so it can never fill a gap in a phrase.
+  only src/reports may use src/legacy.Legacy.fixed_wording
+
 foreign src/legacy sandboxed

@@ -1,5 +1,7 @@
+import ./coverage
+import ./grammar_file
 import ./legacy { Legacy, Split }
-import ./samples { english, english_with }
+import ./samples { english, english_text, english_with }
 
 test "a sound grammar releases every amount" (total: Amount) {
   language = english()
@@ -39,4 +41,28 @@ test "a wrong split from C is never released" {
 
   Legacy.split.answer_next(Split { rupees: Int.max_value(), paise: 0 })
   expect release(language, 1_234) fails :unreadable
+}
+
+test "a typo in a grammar is refused, or else causes no panic and no shared wording" {
+  set_time_limit(120s)
+  for at in 0..english_text.size {
+    for typo in ["", "0", "9", "#", " ", "\n"] {
+      text = "{english_text[..at]}{typo}{english_text[at + 1..]}"
+      language = grammar_file.parse(text) catch _ { continue }
+      var phrases = Set<Text>()
+      for total in [0, 1, 100, 2_000, 2_100, 10_000, 10_000_000, amount.max_amount] {
+        released = release(language, total) catch e {
+          if e is :missing_word(_) | :missing_rule(_, _) {
+            expect not coverage.gaps(language).is_empty()
+          } else {
+            expect e is :ambiguous(_)
+          }
+
+          continue
+        }
+
+        expect phrases.add(released.phrase)
+      }
+    }
+  }
 }

@@ -1,0 +1,12 @@
+#!/bin/sh
+# Each grammar gives thousands of amounts, up to the largest, as many different phrases.
+set -eu
+export LC_ALL=C
+largest=92,23,37,20,36,85,47,758.07
+
+{ seq 0 2000; seq 2001 9973 100000000 | sed 's/$/.37/'; echo "$largest"; } > amounts
+for grammar in "$(dirname "$0")"/../grammars/*.grammar; do
+  "$PROGRAM" spell "$grammar" < amounts > out
+  test "$(cut -f 2 out | sort -u | wc -l)" = "$(wc -l < amounts)"
+  test "$("$PROGRAM" read "$grammar" "$(tail -n 1 out | cut -f 2)")" = "$largest"
+done
