@@ -12,3 +12,14 @@
 3. Two different amounts never get the same released wording in one language.
 4. The amount that's spelled is the one that I typed. It's never rounded or guessed at.
 5. If a phrase has all its words and only one meaning, I get it, whatever else is wrong with the grammar's words.
+
+## Other rules
+- An amount is rupees in ASCII digits, with at most two decimal places. Commas are optional, but have to be in the Indian places.
+- The largest amount is 92,23,37,20,36,85,47,758.07, which is all that the C module's 64-bit paise can hold.
+- A line of input that isn't an amount, even a blank one, is reported, and the other lines are still spelled.
+- An irregular form doesn't cancel its number's regular wording, which `read` still accepts and no other amount may use.
+- A malformed line makes the whole grammar unusable. A missing word or rule stops only the phrases that need it.
+- A word can't be invisible, or hold control characters or marks that change the direction of text.
+- An ambiguous phrase is reported with two of its meanings, though it may have more.
+- The grouping boundaries are each power of ten in rupees and each end of a rule's range, with a paisa and a rupee to either side.
+- `compare` counts any difference as a change, even in case or spacing.
