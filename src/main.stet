@@ -26,6 +26,14 @@ Command is cli.Cli
 type Unusable { message: Text }
 
 fn main() -> u8 {
+  // The command that's run is the one that was typed.
+  claim before run(command) {
+    any cli.read<Command>(_, _, _, _, _) returned typed { identical(command, typed) }
+  }
+
+  // Apart from the help, only that command prints.
+  claim never uses Stdout except [run, cli.read, cli.report, Stdout.flush]
+
   command = cli.read<Command>("rupee-words") catch e { return cli.report(e) }
   is_clean = run(command) catch e {
     complain(e.message)
@@ -42,6 +50,18 @@ fn main() -> u8 {
 }
 
 fn run(command: Command) -> Bool {
+  // The spell command spells the amounts that were given, by the grammar that was named. It prints
+  // in no other way, and no other command spells.
+  claim before spell_all(grammar, amounts) {
+    command is :spell(named, typed)
+      and amounts == typed
+      and any load(file) returned loaded { identical(file, named) and identical(grammar, loaded) }
+  }
+
+  claim never uses Stdout except [spell_all, read_phrase, print_report]
+  claim if command is :spell(_, _) { not read_phrase called and not print_report called }
+  claim if succeeds and command is :spell(_, _) { spell_all.calls.size == 1 }
+
   match command {
     :spell(file, amounts) => spell_all(load(file), amounts)
     :read(file, phrase) => read_phrase(load(file), phrase)
@@ -53,6 +73,13 @@ fn run(command: Command) -> Bool {
 fn complain(message: Str) { Log.line("rupee-words: {system.unquoted_line(message)}") }
 
 fn load(file: cli.File) -> Grammar {
+  // The grammar comes from that file's text alone.
+  claim if succeeds {
+    any io.read_text(path, _) returned text {
+      path == file.path() and identical(result, grammar_file.parse(text))
+    }
+  }
+
   text = io.read_text(file.path()) catch e { fail Unusable { message: e.unquoted() } }
   grammar_file.parse(text) catch e {
     place = if e.line is some(line) { "{file.text()}:{line}" } else { "{file.text()}" }
@@ -62,10 +89,31 @@ fn load(file: cli.File) -> Grammar {
 
 // Returns whether every amount was released. One that isn't doesn't stop the others.
 fn spell_all(grammar: Grammar, amounts: [Text]) -> Bool {
-  // Nothing is printed but a released phrase, beside its amount.
-  claim before Console.print(line) {
-    any release.release(_, _) returned released { line == receipt_line(released) }
+  // Each amount is spelled once, in order and by this grammar, and nothing else is printed.
+  claim never uses Stdout except [spell]
+  claim before spell(used, _) { identical(used, grammar) }
+  claim before spell(_, text) {
+    if amounts.is_empty() {
+      last io.Reader.read_line returned some(line)
+        and text == line.utf8_lossy()
+        and io.Reader.read_line.calls.size == spell.calls.size + 1
+    } else {
+      amounts.get(spell.calls.size) == text
+    }
   }
+
+  // None is left out, unless standard input can't be read.
+  claim if succeeds {
+    if amounts.is_empty() {
+      last io.Reader.read_line returned none
+        and io.Reader.read_line.calls.size == spell.calls.size + 1
+    } else {
+      spell.calls.size == amounts.size
+    }
+  }
+
+  claim if fails { io.Reader.read_line failed _ }
+  claim if succeeds { result == (not spell returned false) }
 
   var is_clean = true
   for text in amounts {
@@ -73,10 +121,11 @@ fn spell_all(grammar: Grammar, amounts: [Text]) -> Bool {
   }
 
   if amounts.is_empty() {
-    io.each_stdin_line(line => {
+    var input = io.stdin()
+    loop {
+      next = input.read_line() catch e { fail Unusable { message: e.unquoted() } }
+      line = next else break
       if not spell(grammar, line.utf8_lossy()) { is_clean = false }
-    }) catch e {
-      fail Unusable { message: e.unquoted() }
     }
   }
 
@@ -84,6 +133,24 @@ fn spell_all(grammar: Grammar, amounts: [Text]) -> Bool {
 }
 
 fn spell(grammar: Grammar, text: Str) -> Bool {
+  spec typed = amount.paise_in(text.trim())
+
+  // Nothing is printed but the typed amount, and the phrase that this grammar released for it.
+  claim never uses Stdout except [Console.print]
+  claim before release.release(used, total) { identical(used, grammar) and typed == total }
+  claim before Console.print(line) {
+    any release.release(_, _) returned released {
+      identical(released.grammar, grammar)
+        and typed == released.amount
+        and line == "{figures(released.amount)}\t{released.phrase}"
+    }
+  }
+
+  // Any amount that fits is tried, and a phrase that's released is printed, once.
+  claim if typed is some(paise) and paise < 1 << 63 { release.release called }
+  claim result == (release.release returned _)
+  claim Console.print.calls.size == Int(result)
+
   total = amount.from_figures(text.trim()) catch e {
     complain("\"{text}\" isn't an amount: {e.message}")
     return false

@@ -16,6 +16,14 @@ test "spell takes its amounts from the arguments, or else from standard input" w
   })
 }
 
+test "spell keeps the order of its lines and their repeats, after a byte-order mark"
+    with scenarios {
+  with_tool(() => {
+    stdout = "2.00\tRupees Two Only\n1.00\tRupees One Only\n1.00\tRupees One Only\n"
+    expect run_command("spell en", input: "\u{feff}2\n1\n1\n") == CommandResult { stdout }
+  })
+}
+
 test "spell withholds a phrase, says why, and goes on" with scenarios {
   with_tool(() => {
     write_file("draft", english_text_with([("lakh = Lakh", "lakh ="), ("Seventy", "Sixty")]))
