@@ -1,7 +1,7 @@
 // One language: its words, its irregular forms and its ordering rules. README.md describes the file
 // that this is read from.
 import ./amount { Natural }
-import ./patterns { Pattern }
+import ./patterns { FormId, Pattern }
 import ./spans { Block, Span, Unit }
 import ./vocabulary { Vocabulary }
 
@@ -13,6 +13,12 @@ pub fn Rule.is_irregular(self) -> Bool { @numbers.low == @numbers.high }
 
 pub fn Rule.pattern_for(self, rest: Natural) -> read Pattern {
   if rest == 0 { @without_rest } else { @with_rest }
+}
+
+// Whether each slot gets a smaller number, or else a form that's above this rule's own.
+fn Rule.makes_progress(self, own: FormId) -> Bool {
+  if @unit > 1 { return @unit <= @numbers.low }
+  not @without_rest.any(piece => piece is :slot(_, form) and form >= own)
 }
 
 // The counts and rests of the numbers in `wanted` that this rule can word.
@@ -27,9 +33,23 @@ pub data Form { name: Text, rules: List<Rule> = [] }
 
 // An irregular form comes before a regular rule, wherever it's written.
 pub fn Form.rule_for(self, number: Natural) -> read Rule? {
+  claim (result is not none)
+    == any rule in @rules { rule.numbers.low <= number <= rule.numbers.high }
+  claim if result is some(chosen) {
+    @rules.has(chosen) and chosen.numbers.low <= number <= chosen.numbers.high
+  }
+
+  claim if any rule in @rules { rule.numbers.low == number and rule.numbers.high == number } {
+    result is some(chosen) and chosen.numbers.low == chosen.numbers.high
+  }
+
   @rules.first_where(rule => rule.numbers == Span.only(number))
     else @rules.first_where(rule => rule.numbers.has(number))
 }
 
+// This condition is why writing and reading come to an end.
+pub type Forms = List<Form>
+  where every id in 0..it.size { it[id].rules.all(rule => rule.makes_progress(id)) }
+
 // The unit of `amounts` is the rupee, so its count is the rupees and its rest is the paise.
-pub data Grammar { words: Vocabulary, amounts: Form, forms: List<Form> }
+pub data Grammar { words: Vocabulary, amounts: Form, forms: Forms }

@@ -132,7 +132,6 @@ fn are_rivals(a: Rule, b: Rule) -> Bool {
   a.is_irregular() == b.is_irregular() and a.numbers.overlap(b.numbers) is not none
 }
 
-// Every slot gets either a smaller number or an earlier form, which is why writing and reading end.
 fn parse_rule(entry: Entry, form: FormId, scope: Scope) -> Rule {
   match entry.key.words().list() {
     [numbers] => parse_undivided(parse_span(numbers), entry.value, form, scope)

@@ -26,6 +26,16 @@ pub fn Piece.role(self) -> Role? {
 
 pub fn says(pattern: Pattern, role: Role) -> Bool { pattern.any(piece => piece.role() == role) }
 
+// Every form in a pattern's slots comes before this position.
+pub spec fn level(pattern: [Piece]) -> Int {
+  claim result >= 0
+  claim result == 0 or any piece in pattern { piece is :slot(_, form) and result == form + 1 }
+
+  piece = pattern.last() else return 0
+  earlier = level(pattern[..pattern.size - 1])
+  if piece is :slot(_, form) { max(earlier, form + 1) } else { earlier }
+}
+
 pub fn counted_key(count: Natural, suffix: Str) -> Text { "{count}{suffix}" }
 
 // Undoes `counted_key`.

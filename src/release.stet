@@ -27,7 +27,8 @@ pub fn release(grammar: Grammar, amount: Amount) -> Released {
   }
 
   // The phrase is the one that this grammar wrote. There's no second try in another language.
-  claim before writer.draft(used, _) { identical(used, grammar) }
+  claim before writer.draft(used, total) { identical(used, grammar) and total == amount }
+  claim writer.draft.calls.size == 1
   claim if succeeds {
     any writer.draft(_, _) returned written { written == result.phrase }
   }

@@ -54,7 +54,7 @@ pub fn assemble(words: Vocabulary, tokens: [Token]) -> Text uses nothing {
   phrase
 }
 
-spec fn spelling(words: Vocabulary, token: Token) -> [u8] {
+pub spec fn spelling(words: Vocabulary, token: Token) -> [u8] {
   match token {
     :separator(text) => text.bytes
     :key(key) => if words.get(key) is some(word) { word.text.bytes } else { [] }

@@ -1,14 +1,49 @@
 // Words an amount by a grammar. This takes the place of the C module's fixed pattern.
 import ./amount { Amount, Natural }
 import ./grammar { Form, Grammar, Rule }
-import ./legacy { Legacy }
-import ./patterns
-import ./vocabulary { Token }
+import ./legacy { Legacy, Split }
+import ./patterns { Piece }
+import ./vocabulary { Token, spelling }
 
 pub data MissingRule { form: Text, number: Natural }
 
+// What a pattern says for this count and rest, or none if it needs a word or a rule that's missing.
+spec fn wording(grammar: Grammar, pattern: [Piece], count: Natural, rest: Natural) -> [u8]? {
+  decreases (max(count, rest), patterns.level(pattern), pattern.size)
+
+  piece = pattern.last() else return some([])
+  before = try wording(grammar, pattern[..pattern.size - 1], count, rest)
+  match piece {
+    :separator(text) => before + text.bytes
+    :word(key) => before + (try grammar.words.get(key)).text.bytes
+    :counted_word(suffix) => before + (try grammar.words.get("{count}{suffix}")).text.bytes
+    :slot(role, form) => {
+      number = if role == :count { count } else { rest }
+      rule = try grammar.forms.get(form)?.rule_for(number)
+      inner = rule.pattern_for(number % rule.unit)
+      before + try wording(grammar, inner, number / rule.unit, number % rule.unit)
+    }
+  }
+}
+
+spec fn phrase_for(grammar: Grammar, amount: Amount, parts: Split) -> [u8]? {
+  rule = try grammar.amounts.rule_for(amount)
+  wording(grammar, rule.pattern_for(parts.paise), parts.rupees, parts.paise)
+}
+
 // The result hasn't been read back, so it isn't fit for a receipt yet.
 pub fn draft(grammar: Grammar, amount: Amount) -> Text uses Legacy.split {
+  claim Legacy.split.calls.size == 1 and Legacy.split(amount) returned _
+
+  // A missing word or rule stops the phrase, and nothing else does. No word is skipped or replaced.
+  claim every Legacy.split(_) returned parts {
+    if phrase_for(grammar, amount, parts) is some(phrase) {
+      succeeds and result.bytes == phrase
+    } else {
+      fails
+    }
+  }
+
   parts = Legacy.split(amount)
   rule = needed_rule(grammar.amounts, amount)
   vocabulary.assemble(grammar.words, expand(grammar, rule, parts.rupees, parts.paise))
@@ -19,8 +54,18 @@ fn needed_rule(form: Form, number: Natural) -> read Rule {
 }
 
 fn expand(grammar: Grammar, rule: Rule, count: Natural, rest: Natural) -> List<Token> {
+  spec pattern = rule.pattern_for(rest)
+  claim if succeeds {
+    assembled(grammar, result) == wording(grammar, pattern, count, rest)
+  }
+
+  claim if fails { wording(grammar, pattern, count, rest) is none }
+
   var tokens = List<Token>()
-  for piece in rule.pattern_for(rest) {
+  for at, piece in rule.pattern_for(rest) {
+    invariant assembled(grammar, tokens) == wording(grammar, pattern[..at], count, rest)
+
+    proof gap_stops_the_rest(grammar, pattern, at + 1, count, rest)
     match piece {
       :separator(text) => tokens.push(:separator(text))
       :word(key) => tokens.push(:key(key))
@@ -38,4 +83,26 @@ fn expand(grammar: Grammar, rule: Rule, count: Natural, rest: Natural) -> List<T
   }
 
   tokens
+}
+
+spec fn assembled(grammar: Grammar, tokens: [Token]) -> [u8]? {
+  if any token in tokens { token is :key(key) and not grammar.words.has(key) } { return none }
+  tokens.flat_map(token => spelling(grammar.words, token))
+}
+
+proof fn gap_stops_the_rest(
+  grammar: Grammar,
+  pattern: [Piece],
+  size: Int,
+  count: Natural,
+  rest: Natural,
+) {
+  require 0 <= size <= pattern.size
+  decreases pattern.size - size
+
+  claim if wording(grammar, pattern[..size], count, rest) is none {
+    wording(grammar, pattern, count, rest) is none
+  }
+
+  if size < pattern.size { gap_stops_the_rest(grammar, pattern, size + 1, count, rest) }
 }

@@ -27,3 +27,17 @@ test "a missing word or rule stops only the phrases that need it" {
   expect draft(language, 11_900) fails MissingRule { form: "number", number: 19 }
   expect draft(language, 1_000_000_000) == "Rupees One Crore Only"
 }
+
+test "taking out a word stops just the phrases in which the C module uses it" (total: Amount) {
+  whole = english()
+  expected = Legacy.fixed_wording(total)
+  for key, word in whole.words {
+    var language = copy whole
+    _ = language.words.swap_remove(key)
+    if expected.words().has(word.text) {
+      expect draft(language, total) fails MissingWord { key: missing } and missing == key
+    } else {
+      expect draft(language, total) == expected
+    }
+  }
+}
