@@ -1,0 +1,117 @@
+// Compares the program with a model that lists every wording of every amount in a small grammar.
+import ./amount { Amount }
+import ./coverage
+import ./grammar { Grammar }
+import ./grammar_file
+import ./patterns
+import ./reader { read_back }
+import ./release { Withheld, release }
+import ./sketches { Sketch, max_paise, max_rupees }
+
+const plain_letters = ["a", "b", "c"]
+
+// The amounts that each wording can mean.
+type Meanings = Map<Text, List<Amount>>
+
+fn bare(phrase: Str) -> Text { phrase.replace(" ", "").replace("-", "").replace(",", "") }
+
+fn every_amount() -> List<Amount> {
+  var amounts = List<Amount>()
+  for rupees in 0..=max_rupees {
+    for paise in 0..=max_paise { amounts.push(rupees * 100 + paise) }
+  }
+
+  amounts
+}
+
+fn meanings_in(sketch: Sketch) -> Meanings {
+  var meanings: Meanings = Map()
+  for total in every_amount() {
+    for phrase in sketch.phrases(:understood, total / 100, total % 100) {
+      meanings.get_or_insert(bare(phrase), []).push_unique(total)
+    }
+  }
+
+  meanings
+}
+
+fn check_reading(language: Grammar, meanings: Meanings, phrase: Str) {
+  reading = read_back(language, phrase)
+  match meanings.get(bare(phrase)) {
+    none => expect reading == :no_amount
+    some([only]) => expect reading == :exactly(only)
+    some(amounts) =>
+      expect reading is :ambiguous(a, b) and a < b and amounts.has(a) and amounts.has(b)
+  }
+}
+
+fn check_reader(sketch: Sketch) {
+  language = grammar_file.parse(sketch.source())
+  meanings = meanings_in(sketch)
+  for phrase, _ in meanings {
+    // The near misses often mean nothing, or something else.
+    for text in [phrase, "{phrase}a", "{phrase.first_bytes(phrase.size - 1)}"] {
+      check_reading(language, meanings, text)
+    }
+  }
+}
+
+type Outcome = released | ambiguous | incomplete
+
+fn check_release(sketch: Sketch) -> List<Outcome> {
+  language = grammar_file.parse(sketch.source())
+  meanings = meanings_in(sketch)
+  gaps = coverage.gaps(language)
+  every_amount().map(total => {
+    [phrase] = sketch.phrases(:written, total / 100, total % 100) else {
+      expect release(language, total) fails reason and is_listed(reason, gaps)
+      return Outcome.incomplete
+    }
+
+    amounts = meanings.get(bare(phrase)) else panic("what's written is understood")
+    if amounts == [total] {
+      expect release(language, total).phrase == phrase
+      Outcome.released
+    } else {
+      expect release(language, total) fails :ambiguous(other)
+        and other != total
+        and amounts.has(other)
+      Outcome.ambiguous
+    }
+  })
+}
+
+fn is_listed(reason: Withheld, gaps: [coverage.Gap]) -> Bool {
+  match reason {
+    :missing_word(key) => gaps.has(:word(key))
+    :missing_rule(form, number) =>
+      gaps.any(gap => gap is :rule(name, numbers) and name == form and numbers.has(number))
+    :ambiguous(_) | :misread(_) | :unreadable => false
+  }
+}
+
+test "the reader finds the meanings that the model lists, and no others" (seed: u64) {
+  check_reader(Sketch(seed, plain_letters))
+}
+
+test "an amount is released just when its phrase is complete and has one meaning" (seed: u64) {
+  _ = check_release(Sketch(seed, plain_letters))
+}
+
+test "the sketches have every kind of rule, and often reach each outcome" {
+  drawn = List.filled_by(20, seed => Sketch(u64(seed), plain_letters))
+  sources = drawn.map(sketch => sketch.source())
+  for mark in ["+", "#0", "#.x", `{count:stem}`] {
+    expect sources.count(source => source.contains(mark)) >= 5
+  }
+
+  rules = sources.flat_map(source => grammar_file.parse(source).forms.flat_map(form => form.rules))
+  expect rules.any(rule => rule.is_irregular() and rule.unit == 1)
+  expect rules.any(rule => rule.is_irregular() and rule.unit > 1)
+  expect rules.any(rule => not rule.is_irregular() and not patterns.says(rule.without_rest, :count))
+
+  outcomes = drawn.flat_map(sketch => check_release(sketch))
+  for kind in Outcome.all {
+    expect outcomes.count(each => each == kind) >= outcomes.size / 10
+  }
+}

@@ -1,0 +1,184 @@
+// Small grammars drawn at random, and a slow model of what they mean. The model follows README.md,
+// and shares no code with the grammar's parser, the writer or the reader.
+import random { Rng }
+
+// No rule goes past these, so every amount that a sketch can word can be listed.
+pub const max_rupees = 40
+pub const max_paise = 3
+
+const form_names: List<Text> = ["digit", "stem", "number"]
+const form_limits = [max_paise, 9, max_rupees]
+const plain_keys: List<Text> = ["p", "q", "r", "s"]
+const suffixes: List<Text> = ["", "0", ".x"]
+
+type Part = word(Text) | counted(suffix: Text) | count(form: Int) | rest(form: Int)
+
+// A pattern, as each part with what's written before it.
+type Shape = List<(Text, Part)>
+
+data Line { low: Int, high: Int, unit: Int, without_rest: Shape, with_rest: Shape = [] }
+
+pub type Sketch {
+  words: Map<Text, Text>,
+  forms: List<List<Line>>,
+  rupees: Shape,
+  paise: Shape,
+  both: Shape,
+}
+
+// With few letters, words often repeat or run together. A few are left out.
+pub fn Sketch.new(seed: u64, letters: [Str]) -> Sketch {
+  var rng = random.new(seed), keys = copy plain_keys, words = Map<Text, Text>()
+  for count in 0..=max_rupees { keys.extend(suffixes.map(suffix => "{count}{suffix}")) }
+
+  longest = 1 + rng.below(4)
+  for key in keys {
+    if rng.below(25) == 0 { continue }
+    words[key] = List.filled_by(1 + rng.below(longest), _ => pick(edit rng, letters)).join("")
+  }
+
+  rupees = Part.count(2)
+  paise = Part.rest(0)
+  Sketch {
+    words,
+    forms: List.filled_by(form_names.size, form => draw_form(edit rng, form)),
+    rupees: draw_shape(edit rng, if rng.below(5) == 0 { [rupees, paise] } else { [rupees] }),
+    paise: draw_shape(edit rng, if rng.below(3) == 0 { [rupees, paise] } else { [paise] }),
+    both: draw_shape(edit rng, [rupees, paise]),
+  }
+}
+
+fn pick<T: Copy>(edit rng: Rng, choices: [T]) -> T { choices[rng.below(choices.size)] }
+
+// Ranges with an occasional hole between them, and irregular forms, in any order.
+fn draw_form(edit rng: Rng, form: Int) -> List<Line> {
+  limit = form_limits[form]
+  var lines = List<Line>(), low = 0
+  while low < limit {
+    high = min(low + 1 + rng.below(2 * low + 4), limit)
+    if rng.below(15) > 0 { lines.push(draw_line(edit rng, form, low, high)) }
+    low = high + 1
+  }
+
+  for number in 0..=limit {
+    if rng.below(8) == 0 { lines.push(draw_line(edit rng, form, number, number)) }
+  }
+
+  rng.shuffle(edit lines)
+  lines
+}
+
+fn draw_line(edit rng: Rng, form: Int, low: Int, high: Int) -> Line {
+  if low < 2 or rng.below(4) == 0 {
+    count = draw_count(edit rng, usable_forms: form, varies: low < high)
+    return Line { low, high, unit: 1, without_rest: draw_shape(edit rng, count) }
+  }
+
+  unit = 2 + rng.below(low - 1)
+  varies = low / unit < high / unit
+  alone = draw_count(edit rng, form_names.size, varies)
+  var with_rest = draw_count(edit rng, form_names.size, varies)
+  with_rest.push(:rest(pick(edit rng, [0, 1, 2, form, form])))
+  Line {
+    low,
+    high,
+    unit,
+    without_rest: draw_shape(edit rng, alone),
+    with_rest: draw_shape(edit rng, with_rest),
+  }
+}
+
+fn draw_count(edit rng: Rng, usable_forms: Int, varies: Bool) -> List<Part> {
+  if not varies and rng.below(3) > 0 { return [] }
+  if usable_forms > 0 and rng.below(2) == 0 { return [:count(rng.below(usable_forms))] }
+  [:counted(pick(edit rng, suffixes))]
+}
+
+fn draw_shape(edit rng: Rng, take needed: List<Part>) -> Shape {
+  var parts = needed
+  while parts.is_empty() or rng.below(3) == 0 { parts.push(:word(pick(edit rng, plain_keys))) }
+  rng.shuffle(edit parts)
+
+  var shape: Shape = []
+  for at, part in parts {
+    joint = if at == 0 { "" } else { pick(edit rng, [" ", "+", "-", ", "]) }
+    shape.push((joint, part))
+  }
+
+  shape
+}
+
+// The sketch as a grammar file.
+pub fn Sketch.source(self) -> Text {
+  var text = "[amount]\n"
+  for (name, shape) in [("rupees", @rupees), ("paise", @paise), ("both", @both)] {
+    text.add("{name} = {shape_source(shape, "rupees", "paise")}\n")
+  }
+
+  for form, lines in @forms {
+    text.add("[{form_names[form]}]\n")
+    for line in lines { text.add("{line.source()}\n") }
+  }
+
+  text.add("[words]\n")
+  for key, word in @words { text.add("{key} = {word}\n") }
+  text
+}
+
+fn Line.source(self) -> Text {
+  numbers = if @low == @high { "{@low}" } else { "{@low}..{@high}" }
+  if @unit == 1 { return "{numbers} = {shape_source(@without_rest)}" }
+  "{numbers} by {@unit} = {shape_source(@without_rest)} | {shape_source(@with_rest)}"
+}
+
+fn shape_source(shape: Shape, count: Str = "count", rest: Str = "rest") -> Text {
+  var text = ""
+  for (joint, part) in shape {
+    text.add(match part {
+      :word(key) => "{joint}{key}"
+      :counted(suffix) => "{joint}#{suffix}"
+      :count(form) => "{joint}\{{count}:{form_names[form]}}"
+      :rest(form) => "{joint}\{{rest}:{form_names[form]}}"
+    })
+  }
+
+  text
+}
+
+// An irregular form is written in place of the regular one, but both are understood.
+pub type Usage = written | understood
+
+// There's at most one that's written, and none if a word or a rule is missing.
+pub fn Sketch.phrases(self, usage: Usage, rupees: Int, paise: Int) -> List<Text> {
+  shape = if paise == 0 { @rupees } else if rupees == 0 { @paise } else { @both }
+  @fill(usage, shape, rupees, paise)
+}
+
+fn Sketch.fill(self, usage: Usage, shape: Shape, count: Int, rest: Int) -> List<Text> {
+  var phrases: List<Text> = [""]
+  for (joint, part) in shape {
+    choices = match part {
+      :word(key) => @look_up(key)
+      :counted(suffix) => @look_up("{count}{suffix}")
+      :count(form) => @say(usage, form, count)
+      :rest(form) => @say(usage, form, rest)
+    }
+
+    phrases = phrases.flat_map(start => choices.map(next => start + joint.replace("+", "") + next))
+  }
+
+  phrases
+}
+
+fn Sketch.look_up(self, key: Str) -> List<Text> {
+  if @words.get(key) is some(word) { [word] } else { [] }
+}
+
+fn Sketch.say(self, usage: Usage, form: Int, number: Int) -> List<Text> {
+  var lines = @forms[form].filter(line => line.low <= number <= line.high)
+  if usage == :written and lines.size > 1 { lines.retain(line => line.low == line.high) }
+  lines.flat_map(line => {
+    shape = if number % line.unit == 0 { line.without_rest } else { line.with_rest }
+    @fill(usage, shape, number / line.unit, number % line.unit)
+  })
+}
