@@ -21,6 +21,12 @@ test "two amounts that share a wording are both withheld, and others aren't" {
   expect release(language, 8_500).phrase == "Rupees Eighty Five Only"
 }
 
+test "a joiner between two marks doesn't make a wording different" {
+  language = english_with([("Two", "ज\u{94d}\u{93c}"), ("Three", "ज\u{94d}\u{200d}\u{93c}")])
+  expect release(language, 200) fails :ambiguous(300)
+  expect release(language, 300) fails :ambiguous(200)
+}
+
 test "rupees that could be taken for paise are withheld" {
   language = english_with([(`paise = rupees {rupees} and {paise} paise`, `paise = rupees {paise}`)])
   expect release(language, 50) fails :ambiguous(5_000)

@@ -20,7 +20,8 @@ pub fn letters_of(text: Str) -> Text {
     if not is_separator and not unicode.is_default_ignorable(c) { letters.push_char(c) }
   }
 
-  letters
+  // What was dropped may have kept two marks from being put in their standard order.
+  unicode.nfd(letters)
 }
 
 // Words by their keys, such as "lakh" or "47". A key is never part of a phrase.

@@ -16,6 +16,21 @@ test "wordings that a reader couldn't tell apart have the same letters" {
   expect letters_of("ह\u{95b}ार") == letters_of("हज\u{93c}ार")
 }
 
+// Letters whose case or encoding can vary, and marks that can come in either order.
+const awkward_letters = ["a", "ß", "É", "\u{95b}", "ज", "\u{93c}", "\u{94d}", "\u{301}", "\u{323}"]
+
+test "no separator, invisible character, case or encoding tells wordings apart" (picks: List<u8>) {
+  parts = picks.map(pick => awkward_letters[pick % awkward_letters.size])
+  text = parts.join("")
+  for gap in [" ", ",", "-", "\u{2013}", "\u{a0}", "\u{ad}", "\u{200c}", "\u{200d}", "\u{34f}"] {
+    expect letters_of(parts.join(gap)) == letters_of(text)
+  }
+
+  for variant in [unicode.upper(text), unicode.lower(text), unicode.nfc(text), unicode.nfd(text)] {
+    expect letters_of(variant) == letters_of(text)
+  }
+}
+
 test "vowel signs tell words apart" { expect letters_of("रुपया") != letters_of("रुपये") }
 
 test "a word has to be visible, and safe to print" {
