@@ -10,10 +10,18 @@ import ./sketches { Sketch, max_paise, max_rupees }
 
 const plain_letters = ["a", "b", "c"]
 
+// To Unicode, these two marks are the same in either order.
+const nukta = "\u{93c}"
+const virama = "\u{94d}"
+
 // The amounts that each wording can mean.
 type Meanings = Map<Text, List<Amount>>
 
-fn bare(phrase: Str) -> Text { phrase.replace(" ", "").replace("-", "").replace(",", "") }
+fn bare(phrase: Str) -> Text {
+  var text = phrase.replace(" ", "").replace("-", "").replace(",", "")
+  while text.contains(virama + nukta) { text = text.replace(virama + nukta, nukta + virama) }
+  text
+}
 
 fn every_amount() -> List<Amount> {
   var amounts = List<Amount>()
@@ -96,6 +104,13 @@ test "the reader finds the meanings that the model lists, and no others" (seed: 
 
 test "an amount is released just when its phrase is complete and has one meaning" (seed: u64) {
   _ = check_release(Sketch(seed, plain_letters))
+}
+
+test "both hold when the marks of one word mingle with the next one's" {
+  set_time_limit(120s)
+  sketch = Sketch(u64(each(0..40)), ["ज", "य", nukta, virama])
+  check_reader(sketch)
+  _ = check_release(sketch)
 }
 
 test "the sketches have every kind of rule, and often reach each outcome" {

@@ -24,7 +24,7 @@ pub fn Piece.role(self) -> Role? {
   }
 }
 
-pub fn says(pattern: Pattern, role: Role) -> Bool { pattern.any(piece => piece.role() == role) }
+pub fn says(pattern: [Piece], role: Role) -> Bool { pattern.any(piece => piece.role() == role) }
 
 // Every form in a pattern's slots comes before this position.
 pub spec fn level(pattern: [Piece]) -> Int {

@@ -6,7 +6,7 @@ import ./amount { Amount, Natural }
 import ./grammar { Form, Grammar, Rule }
 import ./patterns { FormId, Piece }
 import ./spans { Block, Span }
-import ./vocabulary
+import ./vocabulary { Place }
 
 pub type Reading =
   | no_amount
@@ -19,8 +19,9 @@ pub fn read_back(grammar: Grammar, phrase: Str) -> Reading uses nothing {
 
 fn read_letters(grammar: Grammar, letters: Str) -> Reading {
   var memo: Memo = Map()
-  matches = Search { grammar, letters }.match_form(edit memo, grammar.amounts, Span.from(0), 0)
-  match matches.filter(found => found.end == letters.size).map(found => found.value).sorted() {
+  (start, end) = (Place.at(0), Place.at(letters.size))
+  matches = Search { grammar, letters }.match_form(edit memo, grammar.amounts, Span.from(0), start)
+  match matches.filter(found => found.end == end).map(found => found.value).sorted() {
     [] => :no_amount
     [only] => :exactly(only)
     [first, second, ..] => :ambiguous(first, second)
@@ -30,10 +31,10 @@ fn read_letters(grammar: Grammar, letters: Str) -> Reading {
 data Search { grammar: read Grammar, letters: Str }
 
 // The letters from some start up to `end` can mean `value`.
-data Match { end: Size, value: Natural }
+data Match { end: Place, value: Natural }
 
 // What each form has matched, by the numbers that were wanted and the start.
-type Memo = Map<(FormId, Span, Size), List<Match>>
+type Memo = Map<(FormId, Span, Place), List<Match>>
 
 // A muddled grammar can give a phrase billions of meanings, so only two are kept for each end.
 // That's enough only because a match is never dropped for its value later: each search is told
@@ -42,7 +43,7 @@ fn keep(edit matches: List<Match>, found: Match) {
   if matches.count(other => other.end == found.end) < 2 { matches.push_unique(found) }
 }
 
-fn Search.match_form(self, edit memo: Memo, form: Form, wanted: Span, start: Size) -> List<Match> {
+fn Search.match_form(self, edit memo: Memo, form: Form, wanted: Span, start: Place) -> List<Match> {
   var matches = List<Match>()
   for rule in form.rules {
     for block in rule.blocks(wanted) {
@@ -53,7 +54,13 @@ fn Search.match_form(self, edit memo: Memo, form: Form, wanted: Span, start: Siz
   matches
 }
 
-fn Search.match_block(self, edit memo: Memo, rule: Rule, block: Block, start: Size) -> List<Match> {
+fn Search.match_block(
+  self,
+  edit memo: Memo,
+  rule: Rule,
+  block: Block,
+  start: Place,
+) -> List<Match> {
   pattern = rule.pattern_for(block.rests.low)
 
   // A pattern can only leave out the count if its rule has just one.
@@ -61,6 +68,9 @@ fn Search.match_block(self, edit memo: Memo, rule: Rule, block: Block, start: Si
 
   var matches: List<Match> = [Match { end: start, value: implied }]
   for piece in pattern {
+    if matches.is_empty() { break }
+    if piece is :separator(_) { continue }  // It has no letters.
+
     (wanted, weight) = if piece.role() == :rest {
       (block.rests, 1)
     } else {
@@ -82,17 +92,17 @@ fn Search.match_piece(
   edit memo: Memo,
   piece: Piece,
   wanted: Span,
-  start: Size,
+  start: Place,
 ) -> List<Match> {
   match piece {
     :separator(_) => [Match { end: start, value: 0 }]
     :word(key) => {
       word = @grammar.words.get(key) else return []
-      end = @end_of(word, start) else return []
+      end = word.end_in(@letters, start) else return []
       [Match { end, value: 0 }]
     }
     :counted_word(suffix) => @grammar.words.filter_map((key, word) => {
-      end = try @end_of(word, start)
+      end = try word.end_in(@letters, start)
       count = try patterns.count_in_key(key, suffix)
       if wanted.has(count) { some(Match { end, value: count }) } else { none }
     })
@@ -103,8 +113,4 @@ fn Search.match_piece(
       matches
     }
   }
-}
-
-fn Search.end_of(self, word: vocabulary.Word, start: Size) -> Size? {
-  if @letters.bytes[start..].starts_with(word.letters) { start + word.letters.size } else { none }
 }

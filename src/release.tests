@@ -27,6 +27,15 @@ test "a joiner between two marks doesn't make a wording different" {
   expect release(language, 300) fails :ambiguous(200)
 }
 
+test "words read back even if their marks change places where they're joined" {
+  joined = ("[words]", "2 = stem+ending\n[words]\nstem = ज\u{94d}\nending = \u{93c}य")
+  expect release(english_with([joined]), 200).phrase == "Rupees ज\u{94d}\u{93c}य Only"
+
+  language = english_with([joined, ("Three", "ज\u{94d}\u{93c}य")])
+  expect release(language, 200) fails :ambiguous(300)
+  expect release(language, 300) fails :ambiguous(200)
+}
+
 test "rupees that could be taken for paise are withheld" {
   language = english_with([(`paise = rupees {rupees} and {paise} paise`, `paise = rupees {paise}`)])
   expect release(language, 50) fails :ambiguous(5_000)

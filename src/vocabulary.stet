@@ -1,14 +1,58 @@
 // One language's words, and the only place where they're put together into a phrase.
 import unicode
 
-// `letters` is what's compared when the word is read back.
-pub type Word { pub readonly text: Text, pub readonly letters: Text }
+pub type Word {
+  pub readonly text: Text,
+  letters: Text,        // what's compared when the word is read back
+  fixed_letters: Text,  // those letters, without any movable marks at their end
+}
 
 // Returns none for text that's invisible, or that could move other text around on a receipt.
 pub fn Word.of(text: Str) -> Word? {
   letters = letters_of(text)
   if letters.is_empty() or text.char_list().any(c => c.is_unsafe_to_print()) { return none }
-  Word { text, letters }
+  (fixed_letters, _) = unicode.split_suffix_where(letters, is_movable_mark)
+  Word { text, letters, fixed_letters }
+}
+
+// Unicode sorts a run of marks such as the nukta and the virama, and puts U+0345 last of all.
+fn is_movable_mark(c: Char) -> Bool { not unicode.nfd("\u{345}{c}").starts_with("\u{345}") }
+
+// How far a phrase's letters have been read.
+pub type Place =
+  | at(Size)
+  | left_over(Text)  // the unread letters, once some have been read out of order
+
+// Where this word ends, if it's next in the letters.
+pub fn Word.end_in(self, letters: Str, start: Place) -> Place? {
+  unread = match start {
+    :at(offset) => letters.bytes[offset..]
+    :left_over(text) => text.bytes
+  }
+
+  if not begins_with(unread, @fixed_letters) { return none }
+  if start is :at(offset) and unread.starts_with(@letters) { return :at(offset + @letters.size) }
+
+  others = try @picked_out_of(unread.utf8() else panic("a word ends between characters"))
+  if others.is_empty() { :at(letters.size) } else { :left_over(others) }
+}
+
+// Reading calls this for every word. Testing one byte first rules out nearly every word.
+fn begins_with(letters: [u8], prefix: [u8]) -> Bool {
+  last = prefix.last() else return true
+  letters.get(prefix.size - 1) == last and letters.starts_with(prefix)
+}
+
+// If the next word begins with a mark, that may have been sorted in among this word's own. Returns
+// the letters without this word's, if putting it in front of them would give the same wording.
+fn Word.picked_out_of(self, letters: Str) -> Text? {
+  var others: Text = letters
+  for c in @letters.chars {
+    (before, after) = others.cut_text("{c}")
+    others = before + try after
+  }
+
+  if unicode.nfd(@letters + others) == letters { others } else { none }
 }
 
 // Reduces text to what tells one wording from another. Case, spaces, dashes, commas, invisible
