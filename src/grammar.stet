@@ -1,12 +1,17 @@
 // One language: its words, its irregular forms and its ordering rules. README.md describes the file
 // that this is read from.
 import ./amount { Natural }
-import ./patterns { FormId, Pattern }
-import ./spans { Block, Span, Unit }
+import ./patterns { FormId, Pattern, says, says_nothing_twice }
+import ./spans { Block, Span, Unit, is_in_block }
 import ./vocabulary { Vocabulary }
 
-// Words each of its numbers as `count * unit + rest`.
+// Words each of its numbers as `count * unit + rest`. Its patterns say whatever varies, once.
 pub data Rule { numbers: Span, unit: Unit, without_rest: Pattern, with_rest: Pattern }
+  where says_nothing_twice(without_rest)
+    and says_nothing_twice(with_rest)
+    and (unit == 1 or says(with_rest, :rest))
+    and (numbers.low / unit == numbers.high / unit
+      or (says(without_rest, :count) and (unit == 1 or says(with_rest, :count))))
 
 // A rule for a single number is an irregular form.
 pub fn Rule.is_irregular(self) -> Bool { @numbers.low == @numbers.high }
@@ -23,6 +28,16 @@ fn Rule.makes_progress(self, own: FormId) -> Bool {
 
 // The counts and rests of the numbers in `wanted` that this rule can word.
 pub fn Rule.blocks(self, wanted: Span) -> List<Block> {
+  claim every block in result {
+    block.is_part_of(@numbers, @unit) and block.is_part_of(wanted, @unit)
+  }
+
+  claim every number: Natural {
+    if wanted.has(number) and @numbers.has(number) {
+      any block in result { is_in_block(block, number / @unit, number % @unit) }
+    }
+  }
+
   numbers = @numbers.overlap(wanted) else return []
   numbers.blocks(@unit)
 }

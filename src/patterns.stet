@@ -24,7 +24,21 @@ pub fn Piece.role(self) -> Role? {
   }
 }
 
-pub fn says(pattern: [Piece], role: Role) -> Bool { pattern.any(piece => piece.role() == role) }
+pub spec fn has_role(pattern: [Piece], role: Role) -> Bool {
+  any piece in pattern { piece.role() == role }
+}
+
+pub fn says(pattern: [Piece], role: Role) -> Bool {
+  claim result == has_role(pattern, role)
+
+  pattern.any(piece => piece.role() == role)
+}
+
+pub fn says_nothing_twice(pattern: [Piece]) -> Bool {
+  every at in 0..pattern.size {
+    not (pattern[at].role() is some(role) and says(pattern[..at], role))
+  }
+}
 
 // Every form in a pattern's slots comes before this position.
 pub spec fn level(pattern: [Piece]) -> Int {
@@ -40,6 +54,13 @@ pub fn counted_key(count: Natural, suffix: Str) -> Text { "{count}{suffix}" }
 
 // Undoes `counted_key`.
 pub fn count_in_key(key: Str, suffix: Str) -> Natural? {
+  claim if result is some(count) { key == "{count}{suffix}" }
+  claim every count: Natural {
+    if key == "{count}{suffix}" { result == count }
+  } by {
+    int_reads_back(count, 0)
+  }
+
   digits = try key.strip_suffix(suffix)
   count = try Natural.of(try digits.to_int())
   if counted_key(count, suffix) == key { count } else { none }

@@ -2,10 +2,12 @@
 //
 // An irregular form doesn't cancel the regular reading. Someone who says "a dozen" still
 // understands "twelve", so no other number may be worded that way.
+part proofs/reader
+
 import ./amount { Amount, Natural }
 import ./grammar { Form, Grammar, Rule }
-import ./patterns { FormId, Piece }
-import ./spans { Block, Span }
+import ./patterns { FormId, Piece, has_role }
+import ./spans { Block, Span, Unit, is_in_block }
 import ./vocabulary { Place }
 
 pub type Reading =
@@ -13,15 +15,47 @@ pub type Reading =
   | exactly(Amount)
   | ambiguous(Amount, Amount)  // two of its amounts, of which there may be more
 
+// Whether some choice among the grammar's rules words this amount with these letters.
+spec fn can_mean(grammar: Grammar, letters: Str, amount: Amount) -> Bool {
+  Search { grammar, letters }.form_fits(grammar.amounts, amount, :at(0), :at(letters.size))
+}
+
+pub spec fn means_only(grammar: Grammar, letters: Str, amount: Amount) -> Bool {
+  can_mean(grammar, letters, amount)
+    and every other: Amount { other == amount or not can_mean(grammar, letters, other) }
+}
+
+// No meaning is missed, and none is made up.
+pub spec fn is_true_reading(reading: Reading, grammar: Grammar, letters: Str) -> Bool {
+  match reading {
+    :no_amount => every amount: Amount { not can_mean(grammar, letters, amount) }
+    :exactly(amount) => means_only(grammar, letters, amount)
+    :ambiguous(a, b) => a < b and can_mean(grammar, letters, a) and can_mean(grammar, letters, b)
+  }
+}
+
 pub fn read_back(grammar: Grammar, phrase: Str) -> Reading uses nothing {
+  claim is_true_reading(result, grammar, vocabulary.letters_of(phrase))
+
   read_letters(grammar, vocabulary.letters_of(phrase))
 }
 
 fn read_letters(grammar: Grammar, letters: Str) -> Reading {
+  claim is_true_reading(result, grammar, letters)
+
   var memo: Memo = Map()
   (start, end) = (Place.at(0), Place.at(letters.size))
   matches = Search { grammar, letters }.match_form(edit memo, grammar.amounts, Span.from(0), start)
-  match matches.filter(found => found.end == end).map(found => found.value).sorted() {
+  amounts = values_at(matches, end)
+  prove every amount in amounts { can_mean(grammar, letters, amount) }
+  prove every amount: Amount {
+    if can_mean(grammar, letters, amount) { amounts.has(amount) or amounts.size > 1 }
+  } by {
+    prove covers(matches, end, amount)
+    unfold covers(matches, end, amount)
+  }
+
+  match amounts {
     [] => :no_amount
     [only] => :exactly(only)
     [first, second, ..] => :ambiguous(first, second)
@@ -30,8 +64,74 @@ fn read_letters(grammar: Grammar, letters: Str) -> Reading {
 
 data Search { grammar: read Grammar, letters: Str }
 
+// Whether the letters from `start` to `end` word this number, by any of the form's rules for it.
+spec fn Search.form_fits(self, form: Form, number: Natural, start: Place, end: Place) -> Bool {
+  any rule in form.rules {
+    rule.numbers.has(number) and @rule_fits(rule, number, start, end)
+  }
+}
+
+spec fn Search.rule_fits(self, rule: Rule, number: Natural, start: Place, end: Place) -> Bool {
+  @fits(rule.pattern_for(number % rule.unit), number / rule.unit, number % rule.unit, start, end)
+}
+
+// Whether they're each of the pattern's pieces in turn.
+spec fn Search.fits(
+  self,
+  pattern: [Piece],
+  count: Natural,
+  rest: Natural,
+  start: Place,
+  end: Place,
+) -> Bool {
+  decreases (max(count, rest), patterns.level(pattern), pattern.size)
+
+  piece = pattern.last() else return start == end
+  number = number_in(piece, count, rest)
+  any middle: Place {
+    @fits(pattern[..pattern.size - 1], count, rest, start, middle)
+      and @piece_fits(piece, number, middle, end)
+  }
+}
+
+spec fn number_in(piece: Piece, count: Natural, rest: Natural) -> Natural {
+  match piece.role() {
+    none => 0
+    some(:count) => count
+    some(:rest) => rest
+  }
+}
+
+spec fn Search.piece_fits(self, piece: Piece, number: Natural, start: Place, end: Place) -> Bool {
+  decreases (number, if piece is :slot(_, form) { form + 1 } else { 0 }, 0)
+
+  match piece {
+    :separator(_) => start == end
+    :word(key) => @grammar.words.get(key) is some(word) and word.end_in(@letters, start) == end
+    :counted_word(suffix) =>
+      @grammar.words.get("{number}{suffix}") is some(word) and word.end_in(@letters, start) == end
+    :slot(_, form) => form < @grammar.forms.size and any rule in @grammar.forms[form].rules {
+      rest = number % rule.unit
+      rule.numbers.has(number)
+        and @fits(rule.pattern_for(rest), number / rule.unit, rest, start, end)
+    }
+  }
+}
+
 // The letters from some start up to `end` can mean `value`.
 data Match { end: Place, value: Natural }
+
+fn values_at(matches: [Match], end: Place) -> List<Natural> {
+  proved require is_distinct(matches)
+  claim every value in result { has_match(matches, end, value) }
+  claim every found in matches {
+    if found.end == end { result.has(found.value) }
+  }
+
+  claim if result.size > 1 { result[0] < result[1] }
+
+  matches.filter(found => found.end == end).map(found => found.value).sorted()
+}
 
 // What each form has matched, by the numbers that were wanted and the start.
 type Memo = Map<(FormId, Span, Place), List<Match>>
@@ -40,15 +140,82 @@ type Memo = Map<(FormId, Span, Place), List<Match>>
 // That's enough only because a match is never dropped for its value later: each search is told
 // which numbers it may find.
 fn keep(edit matches: List<Match>, found: Match) {
+  proved require is_distinct(matches)
+  claim is_distinct(matches) and covers(matches, found.end, found.value)
+  claim is_within(old matches, matches)
+  claim every kept in matches { kept == found or (old matches).has(kept) }
+
+  proof two_are_different(matches, found.end)
   if matches.count(other => other.end == found.end) < 2 { matches.push_unique(found) }
 }
 
-fn Search.match_form(self, edit memo: Memo, form: Form, wanted: Span, start: Place) -> List<Match> {
-  var matches = List<Match>()
-  for rule in form.rules {
-    for block in rule.blocks(wanted) {
-      for found in @match_block(edit memo, rule, block, start) { keep(edit matches, found) }
+// Keeps each of `more`, with `base + value * weight` in place of its value.
+fn keep_all(edit matches: List<Match>, more: [Match], base: Natural, weight: Unit) {
+  proved require is_distinct(matches)
+  claim is_distinct(matches) and is_within(old matches, matches)
+  claim every kept in matches {
+    (old matches).has(kept) or comes_from(kept, more, base, weight)
+  }
+
+  claim every end: Place {
+    every value: Natural {
+      if covers(more, end, value) { covers(matches, end, base + value * weight) }
     }
+  }
+
+  for at, found in more {
+    invariant is_distinct(matches) and is_within(old matches, matches)
+    invariant every kept in matches {
+      (old matches).has(kept) or comes_from(kept, more, base, weight)
+    }
+
+    invariant every done in more[..at] { covers(matches, done.end, base + done.value * weight) }
+
+    keep(edit matches, Match { end: found.end, value: base + found.value * weight })
+  }
+
+  prove every end: Place {
+    every value: Natural {
+      if covers(more, end, value) { covers(matches, end, base + value * weight) }
+    }
+  } by {
+    covers_in_turn(more, matches, base, weight, end, value)
+  }
+}
+
+fn Search.match_form(self, edit memo: Memo, form: Form, wanted: Span, start: Place) -> List<Match> {
+  proved require @is_right(memo)
+  claim @is_right(memo) and is_distinct(result) and @answers_form(result, form, wanted, start)
+
+  var matches = List<Match>()
+  for at, rule in form.rules {
+    invariant @is_right(memo)
+      and is_distinct(matches)
+      and @are_meanings(matches, form, wanted, start)
+    invariant every done in form.rules[..at] { @covers_rule(matches, done, wanted, start) }
+
+    spec before_rule = matches
+    blocks = rule.blocks(wanted)
+    for block_at, block in blocks {
+      invariant @is_right(memo)
+        and is_distinct(matches)
+        and @are_meanings(matches, form, wanted, start)
+      invariant is_within(before_rule, matches)
+      invariant every done in blocks[..block_at] { @covers_block(matches, rule, done, start) }
+
+      more = @match_block(edit memo, rule, block, start)
+      prove @are_meanings(more, form, wanted, start) by {
+        prove every found in more { wanted.has(found.value) and rule.numbers.has(found.value) } by {
+          block_stays_inside(block, rule.unit, wanted, found.value)
+          block_stays_inside(block, rule.unit, rule.numbers, found.value)
+        }
+      }
+
+      keep_all(edit matches, more, base: 0, weight: 1)
+      prove @covers_block(matches, rule, block, start)
+    }
+
+    prove @covers_rule(matches, rule, wanted, start)
   }
 
   matches
@@ -61,15 +228,23 @@ fn Search.match_block(
   block: Block,
   start: Place,
 ) -> List<Match> {
+  proved require @is_right(memo) and block.is_part_of(rule.numbers, rule.unit)
+  claim @is_right(memo) and @covers_block(result, rule, block, start)
+  claim every found in result { @is_block_match(rule, block, start, found.end, found.value) }
+
   pattern = rule.pattern_for(block.rests.low)
 
   // A pattern can only leave out the count if its rule has just one.
   implied = if patterns.says(pattern, :count) { 0 } else { block.counts.low * rule.unit }
 
   var matches: List<Match> = [Match { end: start, value: implied }]
-  for piece in pattern {
-    if matches.is_empty() { break }
-    if piece is :separator(_) { continue }  // It has no letters.
+  proof {
+    pattern_suits_block(rule, block)
+    first_step(self, matches, pattern, rule.unit, block, start)
+  }
+
+  for at, piece in pattern {
+    invariant @is_right(memo) and @answers_partly(matches, pattern, at, rule.unit, block, start)
 
     (wanted, weight) = if piece.role() == :rest {
       (block.rests, 1)
@@ -77,14 +252,43 @@ fn Search.match_block(
       (block.counts, rule.unit)
     }
 
-    for before in replace(edit matches, []) {
-      for found in @match_piece(edit memo, piece, wanted, before.end) {
-        keep(edit matches, Match { end: found.end, value: before.value + found.value * weight })
-      }
-    }
+    spec earlier = matches
+    @advance(edit memo, edit matches, piece, wanted, weight)
+    proof next_step(self, earlier, matches, pattern, at, rule.unit, block, start, wanted, weight)
   }
 
+  proof last_step(self, matches, rule, block, start)
   matches
+}
+
+// Carries each match on through a piece, and adds `weight` times the number that the piece says.
+fn Search.advance(
+  self,
+  edit memo: Memo,
+  edit matches: List<Match>,
+  piece: Piece,
+  wanted: Span,
+  weight: Unit,
+) {
+  proved require @is_right(memo)
+  claim @is_right(memo)
+  claim every found in matches { @follows(found, old matches, piece, wanted, weight) }
+  claim every before in old matches { @carries_on(matches, before, piece, wanted, weight) }
+
+  if piece is :separator(_) {  // It has no letters.
+    prove every found in matches { @is_piece_match(piece, wanted, found.end, found.end, 0) }
+    return
+  }
+
+  earlier = replace(edit matches, [])
+  for at, before in earlier {
+    invariant @is_right(memo) and is_distinct(matches)
+    invariant every found in matches { @follows(found, earlier, piece, wanted, weight) }
+    invariant every done in earlier[..at] { @carries_on(matches, done, piece, wanted, weight) }
+
+    keep_all(edit matches, @match_piece(edit memo, piece, wanted, before.end), before.value, weight)
+    prove @carries_on(matches, before, piece, wanted, weight)
+  }
 }
 
 fn Search.match_piece(
@@ -94,6 +298,9 @@ fn Search.match_piece(
   wanted: Span,
   start: Place,
 ) -> List<Match> {
+  proved require @is_right(memo)
+  claim @is_right(memo) and @answers_piece(result, piece, wanted, start)
+
   match piece {
     :separator(_) => [Match { end: start, value: 0 }]
     :word(key) => {

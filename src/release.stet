@@ -2,7 +2,7 @@
 // every phrase is read back first.
 import ./amount { Amount, Natural, figures }
 import ./grammar { Grammar }
-import ./reader { read_back }
+import ./reader { means_only, read_back }
 import ./vocabulary { letters_of }
 import ./writer
 
@@ -13,6 +13,7 @@ pub type Released {
 }
   // A released phrase reads back as its own amount, and as no other.
   claim read_back(@grammar, @phrase) == :exactly(@amount)
+  claim means_only(@grammar, letters_of(@phrase), @amount)
 
 pub type Withheld =
   | missing_word(key: Text)
@@ -36,6 +37,10 @@ pub fn release(grammar: Grammar, amount: Amount) -> Released {
   // A phrase that's complete and reads back is never withheld.
   claim every writer.draft(_, _) returned written {
     if read_back(grammar, written) == :exactly(amount) { succeeds }
+  }
+
+  claim every writer.draft(_, _) returned written {
+    if means_only(grammar, letters_of(written), amount) { succeeds }
   }
 
   phrase = writer.draft(grammar, amount) catch e {

@@ -42,8 +42,16 @@ pub fn merged(spans: [Span]) -> List<Span> {
 // The numbers `count * unit + rest`, for each of the counts with each of the rests.
 pub data Block { counts: Span, rests: Span }
 
-spec fn is_in_block(block: Block, count: Int, rest: Int) -> Bool {
+pub spec fn is_in_block(block: Block, count: Int, rest: Int) -> Bool {
   block.counts.low <= count <= block.counts.high and block.rests.low <= rest <= block.rests.high
+}
+
+// Whether a block's numbers are all in the span, and all or none of them are multiples of the unit.
+pub spec fn Block.is_part_of(self, span: Span, unit: Int) -> Bool {
+  @rests.high < unit
+    and (@rests.high == 0 or @rests.low > 0)
+    and span.low <= @counts.low * unit + @rests.low
+    and @counts.high * unit + @rests.high <= span.high
 }
 
 // Divides the span into blocks, in each of which the count and the rest can be chosen

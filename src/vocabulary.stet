@@ -23,17 +23,18 @@ pub type Place =
   | at(Size)
   | left_over(Text)  // the unread letters, once some have been read out of order
 
-// Where this word ends, if it's next in the letters.
+// Where this word ends, if it's next in the letters. The reader's claims ask this of every Place,
+// so it gives none, and doesn't panic, for one that's past the end or inside a character.
 pub fn Word.end_in(self, letters: Str, start: Place) -> Place? {
   unread = match start {
-    :at(offset) => letters.bytes[offset..]
+    :at(offset) => try letters.bytes.slice(offset, letters.size)
     :left_over(text) => text.bytes
   }
 
   if not begins_with(unread, @fixed_letters) { return none }
   if start is :at(offset) and unread.starts_with(@letters) { return :at(offset + @letters.size) }
 
-  others = try @picked_out_of(unread.utf8() else panic("a word ends between characters"))
+  others = try @picked_out_of(try unread.utf8())
   if others.is_empty() { :at(letters.size) } else { :left_over(others) }
 }
 

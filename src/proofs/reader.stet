@@ -1,0 +1,584 @@
+// Why the search finds a phrase's meanings, though it keeps only two for each end.
+part of reader
+
+spec fn is_distinct(matches: [Match]) -> Bool {
+  every j in 0..matches.size {
+    every i in 0..j { matches[i] != matches[j] }
+  }
+}
+
+spec fn has_match(matches: [Match], end: Place, value: Int) -> Bool {
+  any found in matches { found.end == end and found.value == value }
+}
+
+spec fn has_two(matches: [Match], end: Place) -> Bool {
+  any a in matches {
+    any b in matches { a.end == end and b.end == end and a.value != b.value }
+  }
+}
+
+// A match may be left out only if two others have its end.
+spec fn covers(matches: [Match], end: Place, value: Int) -> Bool {
+  opaque
+  has_match(matches, end, value) or has_two(matches, end)
+}
+
+spec fn is_within(fewer: [Match], more: [Match]) -> Bool {
+  opaque
+  every found in fewer { more.has(found) }
+}
+
+proof fn stays_covered(fewer: [Match], more: [Match], end: Place, value: Int) {
+  about is_within(fewer, more), covers(fewer, end, value)
+
+  claim if is_within(fewer, more) and covers(fewer, end, value) { covers(more, end, value) }
+
+  unfold is_within(fewer, more)
+  unfold covers(fewer, end, value)
+  unfold covers(more, end, value)
+}
+
+spec fn comes_from(kept: Match, more: [Match], base: Int, weight: Int) -> Bool {
+  any found in more {
+    kept.end == found.end and kept.value == base + found.value * weight
+  }
+}
+
+spec fn Search.is_piece_match(
+  self,
+  piece: Piece,
+  wanted: Span,
+  start: Place,
+  end: Place,
+  value: Natural,
+) -> Bool {
+  opaque
+  (if piece.role() is none { value == 0 } else { wanted.has(value) })
+    and @piece_fits(piece, value, start, end)
+}
+
+spec fn Search.answers_piece(
+  self,
+  matches: [Match],
+  piece: Piece,
+  wanted: Span,
+  start: Place,
+) -> Bool {
+  (every found in matches {
+    @is_piece_match(piece, wanted, start, found.end, found.value)
+  })
+    and every end: Place {
+      every value: Natural {
+        if @is_piece_match(piece, wanted, start, end, value) { covers(matches, end, value) }
+      }
+    }
+}
+
+spec fn Search.answers_form(
+  self,
+  matches: [Match],
+  form: Form,
+  wanted: Span,
+  start: Place,
+) -> Bool {
+  opaque
+  (every found in matches {
+    wanted.has(found.value) and @form_fits(form, found.value, start, found.end)
+  })
+    and every end: Place {
+      every value: Natural {
+        if wanted.has(value) and @form_fits(form, value, start, end) { covers(matches, end, value) }
+      }
+    }
+}
+
+spec fn Search.is_right(self, memo: Memo) -> Bool {
+  opaque
+  every key, known in memo {
+    key.0 < @grammar.forms.size and @answers_form(known, @grammar.forms[key.0], key.1, key.2)
+  }
+}
+
+proof fn two_are_different(matches: [Match], end: Place) {
+  require is_distinct(matches)
+  decreases matches.size
+
+  claim if matches.count(other => other.end == end) >= 1 {
+    any found in matches { found.end == end }
+  }
+
+  claim if matches.count(other => other.end == end) >= 2 { has_two(matches, end) }
+
+  if matches.size > 0 { two_are_different(matches[..matches.size - 1], end) }
+}
+
+// If a list covers each of another's matches, scaled and shifted, it covers all that those do.
+proof fn covers_in_turn(
+  inner: [Match],
+  outer: [Match],
+  base: Int,
+  weight: Int,
+  end: Place,
+  value: Int,
+) {
+  require weight >= 1, covers(inner, end, value)
+  require every found in inner { covers(outer, found.end, base + found.value * weight) }
+
+  claim covers(outer, end, base + value * weight)
+
+  unfold covers(inner, end, value)
+  unfold covers(outer, end, base + value * weight)
+  prove every a in inner {
+    every b in inner {
+      if a.end == end and b.end == end and a.value != b.value { has_two(outer, end) }
+    }
+  } by {
+    prove base + a.value * weight != base + b.value * weight
+    covers_two(outer, end, base + a.value * weight, base + b.value * weight)
+  }
+}
+
+proof fn covers_two(matches: [Match], end: Place, a: Int, b: Int) {
+  require covers(matches, end, a), covers(matches, end, b), a != b
+
+  claim has_two(matches, end)
+
+  unfold covers(matches, end, a)
+  unfold covers(matches, end, b)
+}
+
+// The same, where each match that ends at `middle` is carried on to `end`.
+proof fn covers_onward(
+  earlier: [Match],
+  later: [Match],
+  middle: Place,
+  base: Int,
+  end: Place,
+  added: Int,
+) {
+  require covers(earlier, middle, base)
+  require every found in earlier {
+    if found.end == middle { covers(later, end, found.value + added) }
+  }
+
+  claim covers(later, end, base + added)
+
+  unfold covers(earlier, middle, base)
+  unfold covers(later, end, base + added)
+  prove every a in earlier {
+    every b in earlier {
+      if a.end == middle and b.end == middle and a.value != b.value { has_two(later, end) }
+    }
+  } by {
+    covers_two(later, end, a.value + added, b.value + added)
+  }
+}
+
+// Whether a match is one of the earlier ones, followed by the piece.
+spec fn Search.follows(
+  self,
+  later: Match,
+  earlier: [Match],
+  piece: Piece,
+  wanted: Span,
+  weight: Int,
+) -> Bool {
+  opaque
+  any before in earlier {
+    any value: Natural {
+      @is_piece_match(piece, wanted, before.end, later.end, value)
+        and later.value == before.value + value * weight
+    }
+  }
+}
+
+// Whether the matches cover each way for the piece to follow an earlier match.
+spec fn Search.carries_on(
+  self,
+  later: [Match],
+  before: Match,
+  piece: Piece,
+  wanted: Span,
+  weight: Int,
+) -> Bool {
+  every end: Place {
+    every value: Natural {
+      if @is_piece_match(piece, wanted, before.end, end, value) {
+        covers(later, end, before.value + value * weight)
+      }
+    }
+  }
+}
+
+// What the first pieces of a pattern add up to. A count that's never said is there from the start.
+spec fn value_so_far(pattern: [Piece], done: Int, unit: Int, count: Int, rest: Int) -> Int {
+  require 0 <= done <= pattern.size
+
+  has_count = has_role(pattern[..done], :count) or not has_role(pattern, :count)
+  (if has_count { count * unit } else { 0 })
+    + if has_role(pattern[..done], :rest) { rest } else { 0 }
+}
+
+spec fn Search.is_partial(
+  self,
+  found: Match,
+  pattern: [Piece],
+  done: Int,
+  unit: Int,
+  block: Block,
+  start: Place,
+) -> Bool {
+  opaque
+
+  require 0 <= done <= pattern.size
+
+  any count: Natural {
+    any rest: Natural {
+      is_in_block(block, count, rest)
+        and @fits(pattern[..done], count, rest, start, found.end)
+        and found.value == value_so_far(pattern, done, unit, count, rest)
+    }
+  }
+}
+
+spec fn Search.answers_partly(
+  self,
+  matches: [Match],
+  pattern: [Piece],
+  done: Int,
+  unit: Int,
+  block: Block,
+  start: Place,
+) -> Bool {
+  opaque
+
+  require 0 <= done <= pattern.size
+
+  (every found in matches { @is_partial(found, pattern, done, unit, block, start) })
+    and every count: Natural {
+      every rest: Natural {
+        every end: Place {
+          if is_in_block(block, count, rest) and @fits(pattern[..done], count, rest, start, end) {
+            covers(matches, end, value_so_far(pattern, done, unit, count, rest))
+          }
+        }
+      }
+    }
+}
+
+proof fn unsaid_is_ignored(
+  search: Search,
+  pattern: [Piece],
+  count: Natural,
+  rest: Natural,
+  other_count: Natural,
+  other_rest: Natural,
+  start: Place,
+  end: Place,
+) {
+  require count == other_count or not has_role(pattern, :count)
+  require rest == other_rest or not has_role(pattern, :rest)
+  decreases pattern.size
+
+  claim search.fits(pattern, count, rest, start, end)
+    == search.fits(pattern, other_count, other_rest, start, end)
+
+  if pattern.size > 0 {
+    earlier = pattern[..pattern.size - 1]
+    prove every middle: Place {
+      search.fits(earlier, count, rest, start, middle)
+        == search.fits(earlier, other_count, other_rest, start, middle)
+    } by {
+      unsaid_is_ignored(search, earlier, count, rest, other_count, other_rest, start, middle)
+    }
+  }
+}
+
+spec fn Search.are_meanings(
+  self,
+  matches: [Match],
+  form: Form,
+  wanted: Span,
+  start: Place,
+) -> Bool {
+  every found in matches {
+    wanted.has(found.value) and @form_fits(form, found.value, start, found.end)
+  }
+}
+
+spec fn Search.covers_rule(self, matches: [Match], rule: Rule, wanted: Span, start: Place) -> Bool {
+  every end: Place {
+    every value: Natural {
+      if wanted.has(value) and rule.numbers.has(value) and @rule_fits(rule, value, start, end) {
+        covers(matches, end, value)
+      }
+    }
+  }
+}
+
+spec fn Search.is_block_match(
+  self,
+  rule: Rule,
+  block: Block,
+  start: Place,
+  end: Place,
+  value: Natural,
+) -> Bool {
+  is_in_block(block, value / rule.unit, value % rule.unit) and @rule_fits(rule, value, start, end)
+}
+
+spec fn Search.covers_block(
+  self,
+  matches: [Match],
+  rule: Rule,
+  block: Block,
+  start: Place,
+) -> Bool {
+  every end: Place {
+    every value: Natural {
+      if @is_block_match(rule, block, start, end, value) { covers(matches, end, value) }
+    }
+  }
+}
+
+proof fn block_stays_inside(block: Block, unit: Int, span: Span, number: Int) {
+  require unit >= 1, number >= 0, block.is_part_of(span, unit)
+  require is_in_block(block, number / unit, number % unit)
+
+  claim span.low <= number <= span.high
+
+  prove block.counts.low * unit <= number / unit * unit <= block.counts.high * unit
+}
+
+// The pattern says whatever varies in the block, once.
+spec fn suits(pattern: [Piece], block: Block) -> Bool {
+  (has_role(pattern, :count) or block.counts.low == block.counts.high)
+    and (has_role(pattern, :rest) or block.rests.high == 0)
+    and every at, piece in pattern {
+      if piece.role() is some(role) { not has_role(pattern[..at], role) }
+    }
+}
+
+proof fn pattern_suits_block(rule: Rule, block: Block) {
+  require block.is_part_of(rule.numbers, rule.unit)
+
+  claim suits(rule.pattern_for(block.rests.low), block)
+
+  prove rule.numbers.low / rule.unit <= block.counts.low
+  prove block.counts.high <= rule.numbers.high / rule.unit
+}
+
+proof fn first_step(
+  search: Search,
+  matches: [Match],
+  pattern: [Piece],
+  unit: Int,
+  block: Block,
+  start: Place,
+) {
+  require suits(pattern, block), matches.size == 1, matches[0].end == start
+  require matches[0].value == if has_role(pattern, :count) { 0 } else { block.counts.low * unit }
+
+  claim search.answers_partly(matches, pattern, 0, unit, block, start)
+
+  prove search.fits(pattern[..0], block.counts.low, block.rests.low, start, start)
+  prove search.is_partial(matches[0], pattern, 0, unit, block, start) by {
+    unfold search.is_partial(matches[0], pattern, 0, unit, block, start)
+  }
+
+  unfold search.answers_partly(matches, pattern, 0, unit, block, start)
+}
+
+// How one more piece changes what fits, and what it adds up to.
+proof fn one_more_piece(
+  search: Search,
+  pattern: [Piece],
+  at: Int,
+  unit: Int,
+  block: Block,
+  count: Natural,
+  rest: Natural,
+  start: Place,
+  end: Place,
+) {
+  require suits(pattern, block), 0 <= at < pattern.size
+
+  spec number = number_in(pattern[at], count, rest)
+  claim value_so_far(pattern, at + 1, unit, count, rest)
+    == value_so_far(pattern, at, unit, count, rest)
+      + if pattern[at].role() == :rest { number } else { number * unit }
+  claim search.fits(pattern[..at + 1], count, rest, start, end) == any middle: Place {
+    search.fits(pattern[..at], count, rest, start, middle)
+      and search.piece_fits(pattern[at], number, middle, end)
+  }
+
+  prove pattern[..at + 1][..at] == pattern[..at]
+  prove has_role(pattern[..at + 1], :count)
+    == (has_role(pattern[..at], :count) or pattern[at].role() == :count)
+  prove has_role(pattern[..at + 1], :rest)
+    == (has_role(pattern[..at], :rest) or pattern[at].role() == :rest)
+  unfold search.fits(pattern[..at + 1], count, rest, start, end)
+}
+
+proof fn follower_is_partial(
+  search: Search,
+  before: Match,
+  later: Match,
+  value: Natural,
+  pattern: [Piece],
+  at: Int,
+  unit: Int,
+  block: Block,
+  start: Place,
+  wanted: Span,
+  weight: Int,
+) {
+  require suits(pattern, block), 0 <= at < pattern.size
+  require if pattern[at].role() == :rest {
+    wanted == block.rests and weight == 1
+  } else {
+    wanted == block.counts and weight == unit
+  }
+
+  require search.is_partial(before, pattern, at, unit, block, start)
+  require search.is_piece_match(pattern[at], wanted, before.end, later.end, value)
+  require later.value == before.value + value * weight
+
+  claim search.is_partial(later, pattern, at + 1, unit, block, start)
+
+  unfold search.is_partial(before, pattern, at, unit, block, start)
+  unfold search.is_piece_match(pattern[at], wanted, before.end, later.end, value)
+  prove every count: Natural {
+    every rest: Natural {
+      if is_in_block(block, count, rest)
+          and search.fits(pattern[..at], count, rest, start, before.end)
+          and before.value == value_so_far(pattern, at, unit, count, rest) {
+        search.is_partial(later, pattern, at + 1, unit, block, start)
+      }
+    }
+  } by {
+    new_count = if pattern[at].role() == :count { value } else { count }
+    new_rest = if pattern[at].role() == :rest { value } else { rest }
+    unsaid_is_ignored(search, pattern[..at], count, rest, new_count, new_rest, start, before.end)
+    one_more_piece(search, pattern, at, unit, block, new_count, new_rest, start, later.end)
+    prove search.fits(pattern[..at + 1], new_count, new_rest, start, later.end)
+    prove later.value == value_so_far(pattern, at + 1, unit, new_count, new_rest)
+    unfold search.is_partial(later, pattern, at + 1, unit, block, start)
+  }
+}
+
+proof fn next_step(
+  search: Search,
+  earlier: [Match],
+  later: [Match],
+  pattern: [Piece],
+  at: Int,
+  unit: Int,
+  block: Block,
+  start: Place,
+  wanted: Span,
+  weight: Int,
+) {
+  require suits(pattern, block), 0 <= at < pattern.size, unit >= 1
+  require if pattern[at].role() == :rest {
+    wanted == block.rests and weight == 1
+  } else {
+    wanted == block.counts and weight == unit
+  }
+
+  require search.answers_partly(earlier, pattern, at, unit, block, start)
+  require every found in later { search.follows(found, earlier, pattern[at], wanted, weight) }
+  require every before in earlier {
+    search.carries_on(later, before, pattern[at], wanted, weight)
+  }
+
+  claim search.answers_partly(later, pattern, at + 1, unit, block, start)
+
+  piece = pattern[at]
+  unfold search.answers_partly(earlier, pattern, at, unit, block, start)
+  prove every found in later {
+    search.is_partial(found, pattern, at + 1, unit, block, start)
+  } by {
+    unfold search.follows(found, earlier, piece, wanted, weight)
+    prove every before in earlier {
+      every value: Natural {
+        if search.is_piece_match(piece, wanted, before.end, found.end, value)
+            and found.value == before.value + value * weight {
+          search.is_partial(found, pattern, at + 1, unit, block, start)
+        }
+      }
+    } by {
+      follower_is_partial(
+        search, before, found, value, pattern, at, unit, block, start, wanted, weight,
+      )
+    }
+  }
+
+  prove every count: Natural {
+    every rest: Natural {
+      every end: Place {
+        if is_in_block(block, count, rest)
+            and search.fits(pattern[..at + 1], count, rest, start, end) {
+          covers(later, end, value_so_far(pattern, at + 1, unit, count, rest))
+        }
+      }
+    }
+  } by {
+    number = number_in(piece, count, rest)
+    base = value_so_far(pattern, at, unit, count, rest)
+    one_more_piece(search, pattern, at, unit, block, count, rest, start, end)
+    prove every middle: Place {
+      if search.fits(pattern[..at], count, rest, start, middle)
+          and search.piece_fits(piece, number, middle, end) {
+        covers(later, end, base + number * weight)
+      }
+    } by {
+      prove search.is_piece_match(piece, wanted, middle, end, number)
+      covers_onward(earlier, later, middle, base, end, number * weight)
+    }
+  }
+
+  unfold search.answers_partly(later, pattern, at + 1, unit, block, start)
+}
+
+proof fn last_step(search: Search, matches: [Match], rule: Rule, block: Block, start: Place) {
+  spec pattern = rule.pattern_for(block.rests.low)
+
+  require block.is_part_of(rule.numbers, rule.unit)
+  require search.answers_partly(matches, pattern, pattern.size, rule.unit, block, start)
+
+  claim search.covers_block(matches, rule, block, start)
+  claim every found in matches {
+    search.is_block_match(rule, block, start, found.end, found.value)
+  }
+
+  pattern_suits_block(rule, block)
+  unfold search.answers_partly(matches, pattern, pattern.size, rule.unit, block, start)
+  prove pattern[..pattern.size] == pattern
+  prove every end: Place {
+    every value: Natural {
+      if search.is_block_match(rule, block, start, end, value) { covers(matches, end, value) }
+    }
+  } by {
+    prove search.fits(pattern[..pattern.size], value / rule.unit, value % rule.unit, start, end)
+    prove value_so_far(pattern, pattern.size, rule.unit, value / rule.unit, value % rule.unit)
+      == value
+  }
+
+  prove every found in matches {
+    search.is_block_match(rule, block, start, found.end, found.value)
+  } by {
+    unfold search.is_partial(found, pattern, pattern.size, rule.unit, block, start)
+    prove every count: Natural {
+      every rest: Natural {
+        if is_in_block(block, count, rest)
+            and search.fits(pattern, count, rest, start, found.end)
+            and found.value == count * rule.unit + rest {
+          search.is_block_match(rule, block, start, found.end, found.value)
+        }
+      }
+    } by {
+      prove found.value / rule.unit == count and found.value % rule.unit == rest
+    }
+  }
+}
