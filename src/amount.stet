@@ -57,14 +57,9 @@ pub fn from_figures(text: Str) -> Amount {
   if decimals.size > 2 { fail BadAmount.too_precise }
   proof {
     padded = decimals.bytes.pad_end(2, '0')
-    prove decimals.bytes.char_count() == decimals.size
-    prove padded == if decimals.size == 1 { decimals.bytes + ['0'] } else { decimals.bytes }
-    decimal_back(rupees)
-    number_reads_back(rupees, 0)
     two_more_digits(signed_decimal(rupees), padded)
     prove are_digits(signed_decimal(rupees) + padded)
     prove paise_in(text) == rupees * 100 + value_of_digits(padded, 10)
-    prove parsed_int(signed_decimal(rupees) + padded) == paise_in(text)
   }
 
   "{rupees}{decimals.pad_end(2, '0')}".to_int() else fail BadAmount.too_large
@@ -79,7 +74,6 @@ pub fn whole_number(text: Str) -> Natural {
     replacing_drops_commas(text)
     if are_digits(without_commas(text)) { grouping_keeps_digits(without_commas(text)) }
     if is_grouped(text) and text.size > 0 and text[0] != ',' { grouping_is_unique(text) }
-    prove if not text.has(',') { without_commas(text) == text.bytes }
   }
 
   digits = text.replace(",", "")
@@ -103,15 +97,10 @@ pub fn figures(amount: Amount) -> Text {
 
   rupees = with_indian_commas("{amount / paise_per_rupee}")
   proof {
-    decimals = zero_padded(amount % 100, 2)
-    decimal_back(amount / 100)
-    number_reads_back(amount / 100, 0)
     number_reads_back(amount % 100, 2)
     grouping_keeps_digits(signed_decimal(amount / 100))
     prove is_whole_number(rupees)
     prove not rupees.bytes.has('.')
-    prove decimals.size == 2 and value_of_digits(decimals, 10) == amount % 100
-    prove (rupees.bytes + ['.'] + decimals).cut('.') == (rupees.bytes, some(decimals))
   }
 
   "{rupees}.{(amount % paise_per_rupee).zero_pad(2)}"

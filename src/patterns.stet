@@ -57,8 +57,6 @@ pub fn count_in_key(key: Str, suffix: Str) -> Natural? {
   claim if result is some(count) { key == "{count}{suffix}" }
   claim every count: Natural {
     if key == "{count}{suffix}" { result == count }
-  } by {
-    int_reads_back(count, 0)
   }
 
   digits = try key.strip_suffix(suffix)

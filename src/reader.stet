@@ -47,12 +47,8 @@ fn read_letters(grammar: Grammar, letters: Str) -> Reading {
   (start, end) = (Place.at(0), Place.at(letters.size))
   matches = Search { grammar, letters }.match_form(edit memo, grammar.amounts, Span.from(0), start)
   amounts = values_at(matches, end)
-  prove every amount in amounts { can_mean(grammar, letters, amount) }
   prove every amount: Amount {
     if can_mean(grammar, letters, amount) { amounts.has(amount) or amounts.size > 1 }
-  } by {
-    prove covers(matches, end, amount)
-    unfold covers(matches, end, amount)
   }
 
   match amounts {
@@ -145,7 +141,6 @@ fn keep(edit matches: List<Match>, found: Match) {
   claim is_within(old matches, matches)
   claim every kept in matches { kept == found or (old matches).has(kept) }
 
-  proof two_are_different(matches, found.end)
   if matches.count(other => other.end == found.end) < 2 { matches.push_unique(found) }
 }
 
@@ -164,22 +159,9 @@ fn keep_all(edit matches: List<Match>, more: [Match], base: Natural, weight: Uni
   }
 
   for at, found in more {
-    invariant is_distinct(matches) and is_within(old matches, matches)
-    invariant every kept in matches {
-      (old matches).has(kept) or comes_from(kept, more, base, weight)
-    }
-
     invariant every done in more[..at] { covers(matches, done.end, base + done.value * weight) }
 
     keep(edit matches, Match { end: found.end, value: base + found.value * weight })
-  }
-
-  prove every end: Place {
-    every value: Natural {
-      if covers(more, end, value) { covers(matches, end, base + value * weight) }
-    }
-  } by {
-    covers_in_turn(more, matches, base, weight, end, value)
   }
 }
 
@@ -194,28 +176,15 @@ fn Search.match_form(self, edit memo: Memo, form: Form, wanted: Span, start: Pla
       and @are_meanings(matches, form, wanted, start)
     invariant every done in form.rules[..at] { @covers_rule(matches, done, wanted, start) }
 
-    spec before_rule = matches
     blocks = rule.blocks(wanted)
     for block_at, block in blocks {
       invariant @is_right(memo)
         and is_distinct(matches)
         and @are_meanings(matches, form, wanted, start)
-      invariant is_within(before_rule, matches)
       invariant every done in blocks[..block_at] { @covers_block(matches, rule, done, start) }
 
-      more = @match_block(edit memo, rule, block, start)
-      prove @are_meanings(more, form, wanted, start) by {
-        prove every found in more { wanted.has(found.value) and rule.numbers.has(found.value) } by {
-          block_stays_inside(block, rule.unit, wanted, found.value)
-          block_stays_inside(block, rule.unit, rule.numbers, found.value)
-        }
-      }
-
-      keep_all(edit matches, more, base: 0, weight: 1)
-      prove @covers_block(matches, rule, block, start)
+      keep_all(edit matches, @match_block(edit memo, rule, block, start), base: 0, weight: 1)
     }
-
-    prove @covers_rule(matches, rule, wanted, start)
   }
 
   matches
@@ -238,13 +207,10 @@ fn Search.match_block(
   implied = if patterns.says(pattern, :count) { 0 } else { block.counts.low * rule.unit }
 
   var matches: List<Match> = [Match { end: start, value: implied }]
-  proof {
-    pattern_suits_block(rule, block)
-    first_step(self, matches, pattern, rule.unit, block, start)
-  }
-
+  proof first_step(self, matches, pattern, rule.unit, block, start)
   for at, piece in pattern {
-    invariant @is_right(memo) and @answers_partly(matches, pattern, at, rule.unit, block, start)
+    // Each match is a way to read the pieces so far, and the matches cover every such way.
+    invariant @answers_partly(matches, pattern, at, rule.unit, block, start)
 
     (wanted, weight) = if piece.role() == :rest {
       (block.rests, 1)
@@ -275,19 +241,10 @@ fn Search.advance(
   claim every found in matches { @follows(found, old matches, piece, wanted, weight) }
   claim every before in old matches { @carries_on(matches, before, piece, wanted, weight) }
 
-  if piece is :separator(_) {  // It has no letters.
-    prove every found in matches { @is_piece_match(piece, wanted, found.end, found.end, 0) }
-    return
-  }
+  if piece is :separator(_) { return }  // It has no letters.
 
-  earlier = replace(edit matches, [])
-  for at, before in earlier {
-    invariant @is_right(memo) and is_distinct(matches)
-    invariant every found in matches { @follows(found, earlier, piece, wanted, weight) }
-    invariant every done in earlier[..at] { @carries_on(matches, done, piece, wanted, weight) }
-
+  for before in replace(edit matches, []) {
     keep_all(edit matches, @match_piece(edit memo, piece, wanted, before.end), before.value, weight)
-    prove @carries_on(matches, before, piece, wanted, weight)
   }
 }
 

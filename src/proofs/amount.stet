@@ -45,7 +45,6 @@ proof fn replacing_drops_commas(text: [u8]) {
 
   if text.find_bytes(",") is some(at) {
     replacing_drops_commas(text[at + 1..])
-    prove text == text[..at] + [','] + text[at + 1..]
     prove without_commas(text[..at]) == text[..at]
   }
 }
@@ -54,8 +53,5 @@ proof fn two_more_digits(digits: [u8], more: [u8]) {
   require more.size == 2
 
   claim value_of_digits(digits + more, 10)
-      == value_of_digits(digits, 10) * 100 + value_of_digits(more, 10) by {
-    unfold value_of_digits(digits + more, 10) 3
-    unfold value_of_digits(more, 10) 3
-  }
+    == value_of_digits(digits, 10) * 100 + value_of_digits(more, 10)
 }

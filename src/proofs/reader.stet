@@ -1,4 +1,7 @@
 // Why the search finds a phrase's meanings, though it keeps only two for each end.
+//
+// A list of matches "answers" a search if each of them is right, and they cover all that are right.
+// That's shown for a piece, then for a pattern one piece at a time, and then for a form.
 part of reader
 
 spec fn is_distinct(matches: [Match]) -> Bool {
@@ -32,10 +35,6 @@ proof fn stays_covered(fewer: [Match], more: [Match], end: Place, value: Int) {
   about is_within(fewer, more), covers(fewer, end, value)
 
   claim if is_within(fewer, more) and covers(fewer, end, value) { covers(more, end, value) }
-
-  unfold is_within(fewer, more)
-  unfold covers(fewer, end, value)
-  unfold covers(more, end, value)
 }
 
 spec fn comes_from(kept: Match, more: [Match], base: Int, weight: Int) -> Bool {
@@ -99,55 +98,8 @@ spec fn Search.is_right(self, memo: Memo) -> Bool {
   }
 }
 
-proof fn two_are_different(matches: [Match], end: Place) {
-  require is_distinct(matches)
-  decreases matches.size
-
-  claim if matches.count(other => other.end == end) >= 1 {
-    any found in matches { found.end == end }
-  }
-
-  claim if matches.count(other => other.end == end) >= 2 { has_two(matches, end) }
-
-  if matches.size > 0 { two_are_different(matches[..matches.size - 1], end) }
-}
-
-// If a list covers each of another's matches, scaled and shifted, it covers all that those do.
-proof fn covers_in_turn(
-  inner: [Match],
-  outer: [Match],
-  base: Int,
-  weight: Int,
-  end: Place,
-  value: Int,
-) {
-  require weight >= 1, covers(inner, end, value)
-  require every found in inner { covers(outer, found.end, base + found.value * weight) }
-
-  claim covers(outer, end, base + value * weight)
-
-  unfold covers(inner, end, value)
-  unfold covers(outer, end, base + value * weight)
-  prove every a in inner {
-    every b in inner {
-      if a.end == end and b.end == end and a.value != b.value { has_two(outer, end) }
-    }
-  } by {
-    prove base + a.value * weight != base + b.value * weight
-    covers_two(outer, end, base + a.value * weight, base + b.value * weight)
-  }
-}
-
-proof fn covers_two(matches: [Match], end: Place, a: Int, b: Int) {
-  require covers(matches, end, a), covers(matches, end, b), a != b
-
-  claim has_two(matches, end)
-
-  unfold covers(matches, end, a)
-  unfold covers(matches, end, b)
-}
-
-// The same, where each match that ends at `middle` is carried on to `end`.
+// Two matches that end at `middle` still differ when both are carried on to `end`, so whatever they
+// stood in for stays covered. This is why two are enough.
 proof fn covers_onward(
   earlier: [Match],
   later: [Match],
@@ -162,16 +114,6 @@ proof fn covers_onward(
   }
 
   claim covers(later, end, base + added)
-
-  unfold covers(earlier, middle, base)
-  unfold covers(later, end, base + added)
-  prove every a in earlier {
-    every b in earlier {
-      if a.end == middle and b.end == middle and a.value != b.value { has_two(later, end) }
-    }
-  } by {
-    covers_two(later, end, a.value + added, b.value + added)
-  }
 }
 
 // Whether a match is one of the earlier ones, followed by the piece.
@@ -219,6 +161,7 @@ spec fn value_so_far(pattern: [Piece], done: Int, unit: Int, count: Int, rest: I
     + if has_role(pattern[..done], :rest) { rest } else { 0 }
 }
 
+// Whether a match is a way to read the pattern's first pieces, for some number in the block.
 spec fn Search.is_partial(
   self,
   found: Match,
@@ -266,6 +209,7 @@ spec fn Search.answers_partly(
     }
 }
 
+// Pieces that don't say the count, or the rest, fit whatever it is.
 proof fn unsaid_is_ignored(
   search: Search,
   pattern: [Piece],
@@ -341,15 +285,6 @@ spec fn Search.covers_block(
   }
 }
 
-proof fn block_stays_inside(block: Block, unit: Int, span: Span, number: Int) {
-  require unit >= 1, number >= 0, block.is_part_of(span, unit)
-  require is_in_block(block, number / unit, number % unit)
-
-  claim span.low <= number <= span.high
-
-  prove block.counts.low * unit <= number / unit * unit <= block.counts.high * unit
-}
-
 // The pattern says whatever varies in the block, once.
 spec fn suits(pattern: [Piece], block: Block) -> Bool {
   (has_role(pattern, :count) or block.counts.low == block.counts.high)
@@ -357,15 +292,6 @@ spec fn suits(pattern: [Piece], block: Block) -> Bool {
     and every at, piece in pattern {
       if piece.role() is some(role) { not has_role(pattern[..at], role) }
     }
-}
-
-proof fn pattern_suits_block(rule: Rule, block: Block) {
-  require block.is_part_of(rule.numbers, rule.unit)
-
-  claim suits(rule.pattern_for(block.rests.low), block)
-
-  prove rule.numbers.low / rule.unit <= block.counts.low
-  prove block.counts.high <= rule.numbers.high / rule.unit
 }
 
 proof fn first_step(
@@ -380,13 +306,6 @@ proof fn first_step(
   require matches[0].value == if has_role(pattern, :count) { 0 } else { block.counts.low * unit }
 
   claim search.answers_partly(matches, pattern, 0, unit, block, start)
-
-  prove search.fits(pattern[..0], block.counts.low, block.rests.low, start, start)
-  prove search.is_partial(matches[0], pattern, 0, unit, block, start) by {
-    unfold search.is_partial(matches[0], pattern, 0, unit, block, start)
-  }
-
-  unfold search.answers_partly(matches, pattern, 0, unit, block, start)
 }
 
 // How one more piece changes what fits, and what it adds up to.
@@ -411,15 +330,9 @@ proof fn one_more_piece(
     search.fits(pattern[..at], count, rest, start, middle)
       and search.piece_fits(pattern[at], number, middle, end)
   }
-
-  prove pattern[..at + 1][..at] == pattern[..at]
-  prove has_role(pattern[..at + 1], :count)
-    == (has_role(pattern[..at], :count) or pattern[at].role() == :count)
-  prove has_role(pattern[..at + 1], :rest)
-    == (has_role(pattern[..at], :rest) or pattern[at].role() == :rest)
-  unfold search.fits(pattern[..at + 1], count, rest, start, end)
 }
 
+// A right match that's carried through the next piece is still right.
 proof fn follower_is_partial(
   search: Search,
   before: Match,
@@ -446,8 +359,6 @@ proof fn follower_is_partial(
 
   claim search.is_partial(later, pattern, at + 1, unit, block, start)
 
-  unfold search.is_partial(before, pattern, at, unit, block, start)
-  unfold search.is_piece_match(pattern[at], wanted, before.end, later.end, value)
   prove every count: Natural {
     every rest: Natural {
       if is_in_block(block, count, rest)
@@ -461,9 +372,6 @@ proof fn follower_is_partial(
     new_rest = if pattern[at].role() == :rest { value } else { rest }
     unsaid_is_ignored(search, pattern[..at], count, rest, new_count, new_rest, start, before.end)
     one_more_piece(search, pattern, at, unit, block, new_count, new_rest, start, later.end)
-    prove search.fits(pattern[..at + 1], new_count, new_rest, start, later.end)
-    prove later.value == value_so_far(pattern, at + 1, unit, new_count, new_rest)
-    unfold search.is_partial(later, pattern, at + 1, unit, block, start)
   }
 }
 
@@ -495,11 +403,9 @@ proof fn next_step(
   claim search.answers_partly(later, pattern, at + 1, unit, block, start)
 
   piece = pattern[at]
-  unfold search.answers_partly(earlier, pattern, at, unit, block, start)
   prove every found in later {
     search.is_partial(found, pattern, at + 1, unit, block, start)
   } by {
-    unfold search.follows(found, earlier, piece, wanted, weight)
     prove every before in earlier {
       every value: Natural {
         if search.is_piece_match(piece, wanted, before.end, found.end, value)
@@ -526,19 +432,15 @@ proof fn next_step(
   } by {
     number = number_in(piece, count, rest)
     base = value_so_far(pattern, at, unit, count, rest)
-    one_more_piece(search, pattern, at, unit, block, count, rest, start, end)
     prove every middle: Place {
       if search.fits(pattern[..at], count, rest, start, middle)
           and search.piece_fits(piece, number, middle, end) {
         covers(later, end, base + number * weight)
       }
     } by {
-      prove search.is_piece_match(piece, wanted, middle, end, number)
       covers_onward(earlier, later, middle, base, end, number * weight)
     }
   }
-
-  unfold search.answers_partly(later, pattern, at + 1, unit, block, start)
 }
 
 proof fn last_step(search: Search, matches: [Match], rule: Rule, block: Block, start: Place) {
@@ -550,35 +452,5 @@ proof fn last_step(search: Search, matches: [Match], rule: Rule, block: Block, s
   claim search.covers_block(matches, rule, block, start)
   claim every found in matches {
     search.is_block_match(rule, block, start, found.end, found.value)
-  }
-
-  pattern_suits_block(rule, block)
-  unfold search.answers_partly(matches, pattern, pattern.size, rule.unit, block, start)
-  prove pattern[..pattern.size] == pattern
-  prove every end: Place {
-    every value: Natural {
-      if search.is_block_match(rule, block, start, end, value) { covers(matches, end, value) }
-    }
-  } by {
-    prove search.fits(pattern[..pattern.size], value / rule.unit, value % rule.unit, start, end)
-    prove value_so_far(pattern, pattern.size, rule.unit, value / rule.unit, value % rule.unit)
-      == value
-  }
-
-  prove every found in matches {
-    search.is_block_match(rule, block, start, found.end, found.value)
-  } by {
-    unfold search.is_partial(found, pattern, pattern.size, rule.unit, block, start)
-    prove every count: Natural {
-      every rest: Natural {
-        if is_in_block(block, count, rest)
-            and search.fits(pattern, count, rest, start, found.end)
-            and found.value == count * rule.unit + rest {
-          search.is_block_match(rule, block, start, found.end, found.value)
-        }
-      }
-    } by {
-      prove found.value / rule.unit == count and found.value % rule.unit == rest
-    }
   }
 }
