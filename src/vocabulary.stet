@@ -61,12 +61,17 @@ fn Word.picked_out_of(self, letters: Str) -> Text? {
 pub fn letters_of(text: Str) -> Text {
   var letters = ""
   for c in unicode.fold_full(unicode.nfkd(text)).chars {
-    is_separator = c.is_space() or c == ',' or unicode.category(c) == :dash_punctuation
-    if not is_separator and not unicode.is_default_ignorable(c) { letters.push_char(c) }
+    if not is_separator(c) and not unicode.is_default_ignorable(c) { letters.push_char(c) }
   }
 
   // What was dropped may have kept two marks from being put in their standard order.
   unicode.nfd(letters)
+}
+
+// Unicode files the blank braille cell and the minus sign as symbols, but on paper they're a space
+// and a dash.
+fn is_separator(c: Char) -> Bool {
+  c.is_space() or c is ',' | '\u{2800}' | '\u{2212}' or unicode.category(c) == :dash_punctuation
 }
 
 // Words by their keys, such as "lakh" or "47". A key is never part of a phrase.

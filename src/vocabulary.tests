@@ -31,6 +31,11 @@ test "no separator, invisible character, case or encoding tells wordings apart" 
   }
 }
 
+test "a symbol that prints as a space or a dash counts as one" {
+  expect letters_of("six\u{2800}ty\u{2212}one") == letters_of("sixty one")
+  expect Word.of("\u{2800}") is none
+}
+
 test "vowel signs tell words apart" { expect letters_of("रुपया") != letters_of("रुपये") }
 
 test "a word has to be visible, and safe to print" {
