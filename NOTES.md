@@ -20,6 +20,7 @@
 - An irregular form doesn't cancel its number's regular wording, which `read` still accepts and no other amount may use.
 - A malformed line makes the whole grammar unusable. A missing word or rule stops only the phrases that need it.
 - A word can't be invisible, or hold control characters or marks that change the direction of text.
+- A blank braille cell counts as a space, and a minus sign as a dash.
 - An ambiguous phrase is reported with two of its meanings, though it may have more.
 - The grouping boundaries are each power of ten in rupees and each end of a rule's range, with a paisa and a rupee to either side.
 - `compare` counts any difference as a change, even in case or spacing.
