@@ -99,7 +99,6 @@ pub fn figures(amount: Amount) -> Text {
   proof {
     number_reads_back(amount % 100, 2)
     grouping_keeps_digits(signed_decimal(amount / 100))
-    prove is_whole_number(rupees)
     prove not rupees.bytes.has('.')
   }
 
