@@ -26,3 +26,35 @@ test "check finds an order that hides where a group ends" {
     == `ambiguous: 20,00,001.00 is "Rupees Lakh Twenty One Only", `
       + "but its wording could also mean 21,00,000.00"
 }
+
+test "compare reaches an irregular form that's only used for paise, or for lakhs" {
+  for (slot, changed, rule, total) in [
+    (`{paise} paise`, `{paise:special} paise`, "50 = odd", "0.50"),
+    (`{count} lakh`, `{count:special} lakh`, "12 = odd", "12,00,000.00"),
+  ] {
+    special = "[special]\n1..99 = \{count:number}\n{rule}\n[words]\nodd = Odd"
+    findings = compare(english_with([(slot, changed), ("[words]", special)])).findings
+    expect findings.any(finding => finding.starts_with("{total}\n"))
+  }
+}
+
+test "check reaches an irregular form that's only used for crores" {
+  language = english_with([
+    (`{count} crore`, `{count:crores} crore`),
+    ("[words]", "[crores]\n1.. = \{count:number}\n500 = 5 thousand\n[words]"),
+  ])
+  expect check(language).findings.first()
+    == `ambiguous: 5,00,00,00,000.00 is "Rupees Five Thousand Crore Only", `
+      + "but its wording could also mean 50,00,00,00,000.00"
+}
+
+test "check reaches the words that only come after a lakh" {
+  language = english_with([
+    (`lakh {rest}`, `lakh {rest:after}`),
+    ("[words]", "[after]\n1..3 = #.after\n4.. = \{count:number}\n[words]"),
+    ("only = Only", "only = Only\n1.after = Ek\n2.after = Do\n3.after = Do"),
+  ])
+  expect check(language).findings.first()
+    == `ambiguous: 1,00,002.00 is "Rupees One Lakh Do Only", `
+      + "but its wording could also mean 1,00,003.00"
+}
