@@ -1,12 +1,13 @@
 // Compares the program with a model that lists every wording of every amount in a small grammar.
 import ./amount { Amount }
+import ./boundaries
 import ./coverage
 import ./grammar { Grammar }
 import ./grammar_file
 import ./patterns
 import ./reader { read_back }
 import ./release { Withheld, release }
-import ./sketches { Sketch, max_paise, max_rupees }
+import ./sketches { Sketch, Step, max_paise, max_rupees }
 
 const plain_letters = ["a", "b", "c"]
 
@@ -111,6 +112,31 @@ test "both hold when the marks of one word mingle with the next one's" {
   sketch = Sketch(u64(each(0..40)), ["ज", "य", nukta, virama])
   check_reader(sketch)
   _ = check_release(sketch)
+}
+
+fn steps_for(sketch: Sketch, amounts: [Amount]) -> List<Step> {
+  amounts.flat_map(total => sketch.steps(total / 100, total % 100))
+}
+
+test "the boundaries reach the lowest and the highest number that each rule words" (seed: u64) {
+  sketch = Sketch(seed, plain_letters)
+  reached = steps_for(sketch, boundaries.grouping_boundaries(grammar_file.parse(sketch.source())))
+  for _, steps in steps_for(sketch, every_amount()).group_by(step => (step.form, step.numbers)) {
+    by_number = steps.sorted_by(step => step.number)
+    expect reached.has(by_number[0]) and reached.has(by_number[by_number.size - 1])
+  }
+}
+
+// The steps that agree in all of this use the same pattern, with the same count.
+fn kind_of(step: Step) -> (Int, (Int, Int), Int, Bool) {
+  (step.form, step.numbers, step.number / step.unit, step.number % step.unit == 0)
+}
+
+test "the samples reach each pattern with each count that any amount gives it" (seed: u64) {
+  sketch = Sketch(seed, plain_letters)
+  samples = boundaries.samples(grammar_file.parse(sketch.source()))
+  reached = Set.of(steps_for(sketch, samples).map(kind_of))
+  for step in steps_for(sketch, every_amount()) { expect reached.has(kind_of(step)) }
 }
 
 test "the sketches have every kind of rule, and often reach each outcome" {

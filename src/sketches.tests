@@ -150,8 +150,11 @@ pub type Usage = written | understood
 
 // There's at most one that's written, and none if a word or a rule is missing.
 pub fn Sketch.phrases(self, usage: Usage, rupees: Int, paise: Int) -> List<Text> {
-  shape = if paise == 0 { @rupees } else if rupees == 0 { @paise } else { @both }
-  @fill(usage, shape, rupees, paise)
+  @fill(usage, @shape_for(rupees, paise), rupees, paise)
+}
+
+fn Sketch.shape_for(self, rupees: Int, paise: Int) -> Shape {
+  if paise == 0 { @rupees } else if rupees == 0 { @paise } else { @both }
 }
 
 fn Sketch.fill(self, usage: Usage, shape: Shape, count: Int, rest: Int) -> List<Text> {
@@ -175,10 +178,43 @@ fn Sketch.look_up(self, key: Str) -> List<Text> {
 }
 
 fn Sketch.say(self, usage: Usage, form: Int, number: Int) -> List<Text> {
+  @lines_for(usage, form, number).flat_map(line => {
+    @fill(usage, line.shape_for(number), number / line.unit, number % line.unit)
+  })
+}
+
+fn Sketch.lines_for(self, usage: Usage, form: Int, number: Int) -> List<Line> {
   var lines = @forms[form].filter(line => line.low <= number <= line.high)
   if usage == :written and lines.size > 1 { lines.retain(line => line.low == line.high) }
-  lines.flat_map(line => {
-    shape = if number % line.unit == 0 { line.without_rest } else { line.with_rest }
-    @fill(usage, shape, number / line.unit, number % line.unit)
-  })
+  lines
+}
+
+fn Line.shape_for(self, number: Int) -> Shape {
+  if number % @unit == 0 { @without_rest } else { @with_rest }
+}
+
+// One of a form's lines, as it's used for a number.
+pub data Step { form: Int, numbers: (Int, Int), unit: Int, number: Int }
+
+// The lines that an amount is written by, whether or not their words are there.
+pub fn Sketch.steps(self, rupees: Int, paise: Int) -> List<Step> {
+  @steps_in(@shape_for(rupees, paise), rupees, paise)
+}
+
+fn Sketch.steps_in(self, shape: Shape, count: Int, rest: Int) -> List<Step> {
+  var steps = List<Step>()
+  for (_, part) in shape {
+    (form, number) = match part {
+      :word(_) | :counted(_) => continue
+      :count(form) => (form, count)
+      :rest(form) => (form, rest)
+    }
+
+    for line in @lines_for(:written, form, number) {
+      steps.push(Step { form, numbers: (line.low, line.high), unit: line.unit, number })
+      steps.append(@steps_in(line.shape_for(number), number / line.unit, number % line.unit))
+    }
+  }
+
+  steps
 }
