@@ -1,9 +1,12 @@
 // The amounts at which wording is likeliest to go wrong.
 import ./amount { Amount, max_amount, paise_per_rupee }
+import ./coverage { Uses }
 import ./grammar { Grammar }
 
 // Each power of ten in rupees and each number at which one of the grammar's rules starts or stops,
-// with the amounts that are a paisa and a rupee to either side. They're in order.
+// with the amounts that are a paisa and a rupee to either side. A rule may not be for rupees at
+// all, so there's also an amount for the lowest and the highest number that it words. They're in
+// order.
 pub fn grouping_boundaries(grammar: Grammar) -> List<Amount> {
   var edges: List<i128> = [0], power = i128(1)
   while power <= max_amount {
@@ -24,30 +27,63 @@ pub fn grouping_boundaries(grammar: Grammar) -> List<Amount> {
     }
   }
 
+  for uses in coverage.uses_by_rule(grammar) {
+    candidates.extend([lowest_use(uses), highest_use(uses)])
+  }
+
   amounts_among(candidates)
+}
+
+// The smallest of the amounts that have the rule's lowest number.
+fn lowest_use(uses: Uses) -> Amount {
+  ends = uses.map(use => {
+    (count, rest) = (use.block.counts.low, use.block.rests.low)
+    (use.number(count, rest), use.amount(count, rest))
+  })
+
+  ends.sorted()[0].1
+}
+
+// The smallest of those that have its highest.
+fn highest_use(uses: Uses) -> Amount {
+  ends = uses.map(use => {
+    (count, rest) = (use.block.counts.high, use.block.rests.high)
+    (-use.number(count, rest), use.amount(count, rest))
+  })
+
+  ends.sorted()[0].1
 }
 
 // An Indian group has two digits, so this many counts show all that a rule does with one.
 const counts_per_rule = 100
 
-// The grouping boundaries, every amount below two rupees, and the first multiples of each rule's
-// unit with the rupee after each. They're in order.
+// The grouping boundaries, every amount below two rupees, and amounts that use each rule's first
+// counts. They're in order.
 pub fn samples(grammar: Grammar) -> List<Amount> {
   var candidates = grouping_boundaries(grammar).map(total => i128(total))
   for paise in 0..2 * paise_per_rupee { candidates.push(paise) }
-
-  for form in grammar.forms {
-    for rule in form.rules {
-      first = i128(rule.numbers.low / rule.unit)
-      for step in 0..counts_per_rule {
-        rupees = (first + step) * rule.unit
-        if rupees > rule.numbers.high { break }
-        candidates.extend([rupees * paise_per_rupee, (rupees + 1) * paise_per_rupee])
-      }
-    }
+  for uses in coverage.uses_by_rule(grammar) {
+    for total in first_counts(uses) { candidates.push(total) }
   }
 
   amounts_among(candidates)
+}
+
+// The smallest amount for each of a rule's first counts, both with a rest and without one.
+fn first_counts(uses: Uses) -> List<Amount> {
+  first = uses.map(use => use.block.counts.low).sorted()[0]
+  var smallest = Map<(Int, Bool), Amount>()
+  for use in uses {
+    rest = use.block.rests.low
+    for count in use.block.counts.low..=use.block.counts.high {
+      if count - first >= counts_per_rule { break }
+      total = use.amount(count, rest)
+      edit known = smallest.get_or_insert((count, rest == 0), total)
+      known = min(known, total)
+    }
+  }
+
+  smallest.values()
 }
 
 // Some candidates are below zero or past the largest amount.

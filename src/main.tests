@@ -83,17 +83,23 @@ test "read prints an amount only if the phrase has exactly one" with scenarios {
 
 test "compare lists the boundaries whose wording would change" with scenarios {
   with_tool(() => {
-    expect run_command("compare en") == CommandResult { stdout: "compared 92 amounts: 0 changed\n" }
+    expect run_command("compare en") == CommandResult { stdout: "compared 95 amounts: 0 changed\n" }
 
     write_file("short", english_text_with([(`paise = rupees {rupees} and`, "paise =")]))
     stdout = """
       0.01
         old: Rupees Zero and One Paise Only
         new: One Paise Only
+      0.19
+        old: Rupees Zero and Nineteen Paise Only
+        new: Nineteen Paise Only
+      0.20
+        old: Rupees Zero and Twenty Paise Only
+        new: Twenty Paise Only
       0.99
         old: Rupees Zero and Ninety Nine Paise Only
         new: Ninety Nine Paise Only
-      compared 92 amounts: 2 changed
+      compared 95 amounts: 4 changed
 
       """
     expect run_command("compare short") == CommandResult { exit_code: 1, stdout }
@@ -102,7 +108,7 @@ test "compare lists the boundaries whose wording would change" with scenarios {
 
 test "check lists missing and ambiguous wording" with scenarios {
   with_tool(() => {
-    expect run_command("check en") == CommandResult { stdout: "tried 912 amounts: 0 withheld\n" }
+    expect run_command("check en") == CommandResult { stdout: "tried 1072 amounts: 0 withheld\n" }
 
     write_file("draft", english_text_with([
       ("[words]", "1,00,00,002 = rare\n2,00,00,000 = 1 crore\n[words]"),
