@@ -36,6 +36,14 @@ test "words read back even if their marks change places where they're joined" {
   expect release(language, 300) fails :ambiguous(200)
 }
 
+test "an accent after an iota subscript doesn't hide that two wordings are the same" {
+  three = ("Three", "ᾳ\u{301}")
+  joined = ("[words]", "2 = stem+ending\n[words]\nstem = ᾳ\nending = \u{301}")
+  language = english_with([each(joined, ("Two", "ᾳ\u{200d}\u{301}")), three])
+  expect release(language, 200) fails :ambiguous(300)
+  expect release(language, 300) fails :ambiguous(200)
+}
+
 test "rupees that could be taken for paise are withheld" {
   language = english_with([(`paise = rupees {rupees} and {paise} paise`, `paise = rupees {paise}`)])
   expect release(language, 50) fails :ambiguous(5_000)
