@@ -31,6 +31,38 @@ test "no separator, invisible character, case or encoding tells wordings apart" 
   }
 }
 
+// Every character that Unicode has given a meaning.
+fn characters() -> List<Char> {
+  var found = List<Char>()
+  for code in 0..=0x10ffff {
+    c = Char.of(u32(code)) else continue
+    if unicode.category(c) is not :unassigned | :private_use { found.push(c) }
+  }
+
+  found
+}
+
+// Whether reading the words in turn takes all of the phrase's letters.
+fn reads_back(words: [Word], phrase: Str) -> Bool {
+  letters = letters_of(phrase)
+  var place = Place.at(0)
+  for next in words { place = next.end_in(letters, place) else return false }
+  place == :at(letters.size)
+}
+
+test "joined words read back, whatever character is beside a mark" {
+  set_time_limit(120s)
+  mark = word(each("\u{93c}", "\u{301}", "\u{345}"))
+  for c in characters() {
+    other = Word.of("{c}") else continue
+    for (first, second) in [(mark, other), (other, mark)] {
+      phrase = first.text + second.text
+      expect reads_back([first, second], phrase)
+      expect letters_of("{first.text}\u{200d}{second.text}") == letters_of(phrase)
+    }
+  }
+}
+
 test "a symbol that prints as a space or a dash counts as one" {
   expect letters_of("six\u{2800}ty\u{2212}one") == letters_of("sixty one")
   expect Word.of("\u{2800}") is none
