@@ -21,6 +21,7 @@
 - A malformed line makes the whole grammar unusable. A missing word or rule stops only the phrases that need it.
 - A word can't be invisible, or hold control characters or marks that change the direction of text.
 - A blank braille cell counts as a space, and a minus sign as a dash.
+- A Greek iota counts as an iota subscript, since they have one capital. So "αί" and "άι" are the same wording.
 - An ambiguous phrase is reported with two of its meanings, though it may have more.
 - The grouping boundaries are each power of ten and each end of a rule's range, in rupees, with a paisa and a rupee to either side. They also have an amount for the lowest and the highest number that each rule words, wherever it stands, as in the paise or the lakhs.
 - `compare` counts any difference as a change, even in case or spacing.

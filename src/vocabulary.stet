@@ -15,8 +15,12 @@ pub fn Word.of(text: Str) -> Word? {
   Word { text, letters, fixed_letters }
 }
 
-// Unicode sorts a run of marks such as the nukta and the virama, and puts U+0345 last of all.
-fn is_movable_mark(c: Char) -> Bool { not unicode.nfd("\u{345}{c}").starts_with("\u{345}") }
+const iota_subscript: Char = '\u{345}'
+
+// Unicode sorts a run of marks such as the nukta and the virama, with the iota subscript last.
+fn is_movable_mark(c: Char) -> Bool {
+  c == iota_subscript or not unicode.nfd("{iota_subscript}{c}").starts_with("{iota_subscript}")
+}
 
 // How far a phrase's letters have been read.
 pub type Place =
@@ -61,7 +65,10 @@ fn Word.picked_out_of(self, letters: Str) -> Text? {
 pub fn letters_of(text: Str) -> Text {
   var letters = ""
   for c in unicode.fold_full(unicode.nfkd(text)).chars {
-    if not is_separator(c) and not unicode.is_default_ignorable(c) { letters.push_char(c) }
+    if is_separator(c) or unicode.is_default_ignorable(c) { continue }
+
+    // Folding turns the subscript into the letter iota, which the next word's marks couldn't pass.
+    letters.push_char(if c == 'ι' { iota_subscript } else { c })
   }
 
   // What was dropped may have kept two marks from being put in their standard order.
