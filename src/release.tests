@@ -44,6 +44,19 @@ test "an accent after an iota subscript doesn't hide that two wordings are the s
   expect release(language, 300) fails :ambiguous(200)
 }
 
+test "an Urdu comma, a hidden character or an older encoding doesn't make a wording different" {
+  (two, three) = each(
+    ("ایک\u{60c} دو", "ایک دو"),
+    ("Same\u{fffb}", "Same"),
+    ("Same\u{fffc}", "Same"),
+    ("ഒ\u{d7b}പത്", "ഒന്\u{200d}പത്"),
+    ("স\u{9ce}", "সত্\u{200d}"),
+  )
+  language = english_with([("Two", two), ("Three", three)])
+  expect release(language, 200) fails :ambiguous(300)
+  expect release(language, 300) fails :ambiguous(200)
+}
+
 test "rupees that could be taken for paise are withheld" {
   language = english_with([(`paise = rupees {rupees} and {paise} paise`, `paise = rupees {paise}`)])
   expect release(language, 50) fails :ambiguous(5_000)

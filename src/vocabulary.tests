@@ -71,7 +71,9 @@ test "a symbol that prints as a space or a dash counts as one" {
 test "vowel signs tell words apart" { expect letters_of("रुपया") != letters_of("रुपये") }
 
 test "a word has to be visible, and safe to print" {
-  for text in ["", "-", "\u{200b}", "one\ttwo", "\u{202e}one"] { expect Word.of(text) is none }
+  for text in ["", "-", "\u{200b}", "\u{fffb}", "one\ttwo", "\u{202e}one"] {
+    expect Word.of(text) is none
+  }
 
   // Indian scripts need the joiners.
   expect Word.of("र्\u{200d}य") is not none
