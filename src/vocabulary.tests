@@ -63,9 +63,40 @@ test "joined words read back, whatever character is beside a mark" {
   }
 }
 
+fn check_is_ignored(c: Char) {
+  expect letters_of("six{c}ty") == "sixty"
+  expect Word.of("{c}") is none
+}
+
+test "whatever Unicode calls a space, a dash, invisible or formatting is ignored" {
+  property = each("White_Space", "Dash", "Default_Ignorable_Code_Point", "Format")
+  ranges = unicode.property_ranges(property) else panic("Unicode has this property")
+  for range in ranges.chunks(2) {
+    for code in range[0]..=range[1] {
+      check_is_ignored(Char.of(u32(code)) else panic("it isn't a surrogate"))
+    }
+  }
+}
+
+// Unicode has no property for these. They're all the punctuation that it names as a comma.
+test "the comma of any script is ignored" {
+  for c in ",՝،߸፣᠂᠈⸲⸴⹁⹉⹌、꓾꘍꛵︐︑﹐﹑，､𑑍𑑚𖺗𝪇".chars { check_is_ignored(c) }
+}
+
+test "a letter is the same as the consonant, virama and joiner that used to encode it" {
+  for (letters, consonants, virama) in [
+    ("ৎ", "ত", "\u{9cd}"),
+    ("ൔൕൖൺൻർൽൾൿ", "മയഴണനരലളക", "\u{d4d}"),
+  ] {
+    older = consonants.char_list().map(c => "{c}{virama}\u{200d}").join("")
+    expect letters_of(letters) == letters_of(older)
+    expect letters_of(letters) != letters_of(consonants)
+  }
+}
+
 test "a symbol that prints as a space or a dash counts as one" {
   expect letters_of("six\u{2800}ty\u{2212}one") == letters_of("sixty one")
-  expect Word.of("\u{2800}") is none
+  for c in "\u{2800}\u{fffc}\u{1d159}".chars { check_is_ignored(c) }
 }
 
 test "vowel signs tell words apart" { expect letters_of("रुपया") != letters_of("रुपये") }
