@@ -20,7 +20,8 @@
 - An irregular form doesn't cancel its number's regular wording, which `read` still accepts and no other amount may use.
 - A malformed line makes the whole grammar unusable. A missing word or rule stops only the phrases that need it.
 - A word can't be invisible, or hold control characters or marks that change the direction of text.
-- A blank braille cell counts as a space, and a minus sign as a dash.
+- Any script's comma is a comma, and a minus sign is a dash. Unicode's formatting characters and blank symbols, such as the empty braille cell, count as invisible.
+- A Malayalam chillu or a Bengali khanda ta counts as its consonant with a virama, which is how older text encodes it.
 - A Greek iota counts as an iota subscript, since they have one capital. So "αί" and "άι" are the same wording.
 - An ambiguous phrase is reported with two of its meanings, though it may have more.
 - The grouping boundaries are each power of ten and each end of a rule's range, in rupees, with a paisa and a rupee to either side. They also have an amount for the lowest and the highest number that each rule words, wherever it stands, as in the paise or the lakhs.

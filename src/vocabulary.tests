@@ -94,7 +94,7 @@ test "a letter is the same as the consonant, virama and joiner that used to enco
   }
 }
 
-test "a symbol that prints as a space or a dash counts as one" {
+test "a symbol that prints as a blank or a dash counts as one" {
   expect letters_of("six\u{2800}ty\u{2212}one") == letters_of("sixty one")
   for c in "\u{2800}\u{fffc}\u{1d159}".chars { check_is_ignored(c) }
 }
