@@ -20,4 +20,10 @@ if [ -e /dev/full ]; then
   "$PROGRAM" spell no-lakh.grammar 100000 5 > /dev/full 2> err || code=$?
   test "$code" = 2
   grep -q "some output couldn't be written" err
+
+  # So is help that's lost.
+  code=0
+  "$PROGRAM" --help > /dev/full 2> err || code=$?
+  test "$code" = 2
+  grep -q "some output couldn't be written" err
 fi
