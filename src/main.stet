@@ -34,19 +34,26 @@ fn main() -> u8 {
   // Apart from the help, only that command prints.
   claim never uses Stdout except [run, cli.read, cli.report, Stdout.flush]
 
-  command = cli.read<Command>("rupee-words") catch e { return cli.report(e) }
+  command = cli.read<Command>("rupee-words", prints_help: false) catch e {
+    return after_flushing(cli.report(e))
+  }
+
   is_clean = run(command) catch e {
     complain(e.message)
     return 2
   }
 
-  // The runtime only reports lost output after an exit code of 0, and 1 must not hide it.
+  after_flushing(if is_clean { 0 } else { 1 })
+}
+
+// The runtime would report lost output as 101, and only after an exit code of 0.
+fn after_flushing(exit_code: u8) -> u8 {
   if Stdout.flush() is :failed(_) {
     complain("some output couldn't be written")
     return 2
   }
 
-  if is_clean { 0 } else { 1 }
+  exit_code
 }
 
 fn run(command: Command) -> Bool {
