@@ -1,5 +1,7 @@
 // These tests run the real main, and the real C module, on a simulated machine.
 import server/scenarios { CommandResult, run_command, write_file }
+import ./amount { Natural }
+import ./legacy { Legacy }
 import ./samples { english_text, english_text_with }
 
 fn with_tool(scene: fn()) {
@@ -120,4 +122,66 @@ test "check lists missing and ambiguous wording" with scenarios {
       `ambiguous: 1,00,00,000.00 is "Rupees One Crore Only", but its wording could also mean 2,00,00,000.00`,
     ]
   })
+}
+
+test "compare lists a word that's mistyped or left out, though no boundary has it" with scenarios {
+  with_tool(() => {
+    for (line, after) in [
+      ("14 = Forteen", "Rupees Zero and Forteen Paise Only"),
+      ("", "(withheld: the word for 14 is missing)"),
+    ] {
+      write_file("draft", english_text_with([("14 = Fourteen", line)]))
+      stdout = """
+        0.14
+          old: Rupees Zero and Fourteen Paise Only
+          new: {after}
+        compared 119 amounts: 1 changed
+
+        """
+      expect run_command("compare draft") == CommandResult { exit_code: 1, stdout }
+    }
+  })
+}
+
+test "compare lists a mistyped word that's only used for lakhs" with scenarios {
+  with_tool(() => {
+    var added = "[lakhs]\n1..19 = #.lakhs\n20..99 = \{count:number}\n[words]"
+    for count in 1..=19 { added.add("\n{count}.lakhs = {in_english(count)}") }
+    write_file("draft", english_text_with([
+      (`{count} lakh`, `{count:lakhs} lakh`),
+      ("[words]", added),
+      ("14.lakhs = Fourteen", "14.lakhs = Forteen"),
+    ]))
+    stdout = """
+      14,00,000.00
+        old: Rupees Fourteen Lakh Only
+        new: Rupees Forteen Lakh Only
+      compared 138 amounts: 1 changed
+
+      """
+    expect run_command("compare draft") == CommandResult { exit_code: 1, stdout }
+  })
+}
+
+test "check lists one word for two numbers, however far into a rule they are" with scenarios {
+  with_tool(() => {
+    var added = "[words]"
+    for number in 100..=999 { added.add("\n{number} = {in_english(number)}") }
+    write_file("draft", english_text_with([
+      (`100..999 by 100 = {count} hundred | {count} hundred {rest}`, "100..999 = #"),
+      ("[words]", added),
+      ("600 = Six Hundred", "600 = Five Hundred"),
+    ]))
+    stdout = """
+      ambiguous: 500.00 is "Rupees Five Hundred Only", but its wording could also mean 600.00
+      tried 1953 amounts: 2 withheld
+
+      """
+    expect run_command("check draft") == CommandResult { exit_code: 1, stdout }
+  })
+}
+
+// The C module's words for a number.
+fn in_english(number: Natural) -> Text {
+  Legacy.fixed_wording(number * 100).trim_prefix("Rupees ").trim_suffix(" Only")
 }
