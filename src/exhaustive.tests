@@ -7,7 +7,8 @@ import ./grammar_file
 import ./patterns
 import ./reader { read_back }
 import ./release { Withheld, release }
-import ./sketches { Sketch, Step, max_paise, max_rupees }
+import ./reports
+import ./sketches { Need, Sketch, Step, max_paise, max_rupees }
 
 const plain_letters = ["a", "b", "c"]
 
@@ -137,6 +138,59 @@ test "the samples reach each pattern with each count that any amount gives it" (
   samples = boundaries.samples(grammar_file.parse(sketch.source()))
   reached = Set.of(steps_for(sketch, samples).map(kind_of))
   for step in steps_for(sketch, every_amount()) { expect reached.has(kind_of(step)) }
+}
+
+// The smallest amount that calls for each thing. One past the limits is the first to have no rule.
+fn first_needs(sketch: Sketch) -> Map<Need, Amount> {
+  var first = Map<Need, Amount>()
+  for rupees in 0..=max_rupees + 1 {
+    for paise in 0..=max_paise + 1 {
+      for need in sketch.needs(rupees, paise) {
+        if not first.has(need) { first[need] = rupees * 100 + paise }
+      }
+    }
+  }
+
+  first
+}
+
+fn is_in_gap(need: Need, gap: coverage.Gap) -> Bool {
+  match gap {
+    :word(key) => need == :word(key)
+    :counted_words(counts, suffix) => any count in counts.low..=counts.high {
+      need == :word("{count}{suffix}")
+    }
+    :rule(form, numbers) => need is :number(name, number) and name == form and numbers.has(number)
+  }
+}
+
+// The smallest amount for each of the grammar's words that's ever used, and for each of its gaps.
+fn amounts_to_try(sketch: Sketch, language: Grammar) -> List<Amount> {
+  first = first_needs(sketch)
+  for_words = language.words.filter_map((key, _) => some(try first.get(:word(key))))
+  for_gaps = coverage.gaps(language).map(gap => {
+    lacking = first.filter_map((need, total) => if is_in_gap(need, gap) { total } else { none })
+    lacking.min() else panic("some amount lacks what's listed as missing")
+  })
+
+  for_words + for_gaps
+}
+
+test "compare tries the boundaries and the smallest amount for each word and gap" (seed: u64) {
+  sketch = Sketch(seed, plain_letters)
+  language = grammar_file.parse(sketch.source())
+  wanted = boundaries.grouping_boundaries(language) + amounts_to_try(sketch, language)
+
+  // No sketch is English, so each amount that's tried is a finding.
+  tried = reports.compare(language).findings.map(finding => amount.from_figures(finding.lines()[0]))
+  expect tried == Set.of(wanted).keys().sorted()
+}
+
+test "check tries the smallest amount for each word and gap, once and in order" (seed: u64) {
+  sketch = Sketch(seed, plain_letters)
+  language = grammar_file.parse(sketch.source())
+  tried = boundaries.samples(language)
+  expect tried == Set.of(tried + amounts_to_try(sketch, language)).keys().sorted()
 }
 
 test "the sketches have every kind of rule, and often reach each outcome" {

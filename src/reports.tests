@@ -7,6 +7,15 @@ test "compare shows a phrase that's withheld as a change" {
     == "1,00,000.00\n  old: Rupees One Lakh Only\n  new: (withheld: the word for lakh is missing)"
 }
 
+test "compare lists a change if any one English word is misspelled, blank or deleted" {
+  for key, word in english().words {
+    for line in ["{key} = {word.text}h", "{key} =", ""] {
+      language = english_with([("\n{key} = {word.text}\n", "\n{line}\n")])
+      expect not compare(language).findings.is_empty()
+    }
+  }
+}
+
 test "check lists a missing word once, however many phrases it stops" {
   expect check(english_with([("lakh = Lakh", "")])).findings == ["missing: the word for lakh"]
 }
@@ -57,4 +66,21 @@ test "check reaches the words that only come after a lakh" {
   expect check(language).findings.first()
     == `ambiguous: 1,00,002.00 is "Rupees One Lakh Do Only", `
       + "but its wording could also mean 1,00,003.00"
+}
+
+test "both try every word of a rule that has hundreds, wherever in an amount it's used" {
+  change = each(
+    (`{rupees}`, `{rupees:own}`),
+    (`lakh {rest}`, `lakh {rest:own}`),
+    (`{count} crore`, `{count:own} crore`),
+  )
+  var added = "[own]\n0..299 = #.own\n300.. = \{count:number}\n[words]"
+  for number in 0..300 { added.add("\n{number}.own = <{number}>") }
+  language = english_with([change, ("[words]", added)])
+
+  checked = boundaries.samples(language).map(total => writer.draft(language, total)).join("\n")
+  compared = compare(language).findings.join("\n")
+  for phrases in [checked, compared] {
+    for number in 1..300 { expect phrases.contains("<{number}>") }
+  }
 }

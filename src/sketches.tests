@@ -218,3 +218,29 @@ fn Sketch.steps_in(self, shape: Shape, count: Int, rest: Int) -> List<Step> {
 
   steps
 }
+
+// A word that a phrase is made with, or a number that's worded by some form.
+pub type Need = word(key: Text) | number(form: Text, number: Int)
+
+// All that an amount's wording calls for, whether or not it's there.
+pub fn Sketch.needs(self, rupees: Int, paise: Int) -> List<Need> {
+  @needs_in(@shape_for(rupees, paise), rupees, paise)
+}
+
+fn Sketch.needs_in(self, shape: Shape, count: Int, rest: Int) -> List<Need> {
+  shape.flat_map(((_, part)) => match part {
+    :word(key) => [Need.word(key)]
+    :counted(suffix) => [Need.word("{count}{suffix}")]
+    :count(form) => @needs_of(form, count)
+    :rest(form) => @needs_of(form, rest)
+  })
+}
+
+fn Sketch.needs_of(self, form: Int, number: Int) -> List<Need> {
+  var needs: List<Need> = [:number(form_names[form], number)]
+  for line in @lines_for(:written, form, number) {
+    needs.append(@needs_in(line.shape_for(number), number / line.unit, number % line.unit))
+  }
+
+  needs
+}
