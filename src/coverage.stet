@@ -1,10 +1,9 @@
 // Finds every word and rule that some amount needs and the grammar lacks, and the amounts that use
-// each rule. It follows the rules as the writer does, but with whole spans of numbers at once, so
-// it doesn't depend on samples.
-import ./amount { Amount, Natural }
+// each rule. It covers every amount, so it doesn't depend on samples.
 import ./grammar { Form, Grammar, Rule }
 import ./patterns { FormId, count_in_key, counted_key }
-import ./spans { Block, Span, Unit }
+import ./spans { Span }
+import ./uses { Demand, Use }
 
 pub type Gap =
   | word(key: Text)
@@ -46,21 +45,6 @@ fn unmet(wanted: Set<Span>, present: [Span]) -> List<Span> {
   spans.merged(wanted.keys()).flat_map(span => span.without(present))
 }
 
-// Where a number stands in an amount, such as in the lakhs of one that has a rupee more.
-data Position { base: Amount, weight: Unit }
-
-fn Position.amount(self, number: Natural) -> Amount { @base + number * @weight }
-
-// Some numbers that a rule words, and where in an amount it does so.
-pub type Use { pub readonly block: Block, unit: Unit, position: Position }
-
-pub fn Use.number(self, count: Natural, rest: Natural) -> Natural { count * @unit + rest }
-
-// The amount that has this count and rest at the rule's position.
-pub fn Use.amount(self, count: Natural, rest: Natural) -> Amount {
-  @position.amount(@number(count, rest))
-}
-
 // The uses of one rule, which between them have every number that it words.
 pub type Uses = List<Use> where it.size > 0
 
@@ -79,47 +63,27 @@ data Needs {
 
 fn Needs.of(grammar: Grammar) -> Needs {
   var needs = Needs {}
-  needs.follow_form(grammar, grammar.amounts, Span.from(0), Position { base: 0, weight: 1 })
+  needs.follow_form(grammar, grammar.amounts, Demand.for_every_amount())
   needs
 }
 
-fn Needs.follow_form(edit self, grammar: Grammar, form: Form, wanted: Span, position: Position) {
-  irregular = form.rules.filter(rule => rule.is_irregular()).map(rule => rule.numbers)
-  regular = wanted.without(irregular)
-  for rule in form.rules {
-    blocks = if rule.is_irregular() {
-      rule.blocks(wanted)
-    } else {
-      regular.flat_map(span => rule.blocks(span))
-    }
-
-    for block in blocks {
-      use = Use { block, unit: rule.unit, position }
-      @uses.get_or_insert((form.name, rule.numbers), []).push(use)
-      @follow_use(grammar, rule, use)
-    }
+fn Needs.follow_form(edit self, grammar: Grammar, form: Form, demand: Demand) {
+  for (rule, use) in demand.uses_in(form) {
+    @uses.get_or_insert((form.name, rule.numbers), []).push(use)
+    @follow_use(grammar, rule, use)
   }
 }
 
 fn Needs.follow_use(edit self, grammar: Grammar, rule: Rule, use: Use) {
-  block = use.block
-  weight = use.position.weight
-  for piece in rule.pattern_for(block.rests.low) {
+  for piece in rule.pattern_for(use.block.rests.low) {
     match piece {
       :separator(_) => {}
       :word(key) => @words.add(key)
-      :counted_word(suffix) => @counted_words.get_or_insert(suffix, Set()).add(block.counts)
+      :counted_word(suffix) => @counted_words.get_or_insert(suffix, Set()).add(use.block.counts)
       :slot(role, form) => {
-        (wanted, position) = match role {
-          :count => (
-            block.counts,
-            Position { base: use.amount(0, block.rests.low), weight: weight * rule.unit },
-          )
-          :rest => (block.rests, Position { base: use.amount(block.counts.low, 0), weight })
-        }
-
-        is_new = @numbers.get_or_insert(form, Set()).add(wanted)
-        if is_new { @follow_form(grammar, grammar.forms[form], wanted, position) }
+        demand = use.demand(role)
+        is_new = @numbers.get_or_insert(form, Set()).add(demand.numbers)
+        if is_new { @follow_form(grammar, grammar.forms[form], demand) }
       }
     }
   }
