@@ -2,6 +2,7 @@
 import ./amount { Amount, max_amount, paise_per_rupee }
 import ./coverage { Uses }
 import ./grammar { Grammar }
+import ./smallest
 
 // Each power of ten in rupees and each number at which one of the grammar's rules starts or stops,
 // with the amounts that are a paisa and a rupee to either side. A rule may not be for rupees at
@@ -54,13 +55,20 @@ fn highest_use(uses: Uses) -> Amount {
   ends.sorted()[0].1
 }
 
+// The grouping boundaries, and the smallest amount that calls for each word, or for each word or
+// rule that's missing. They're in order.
+pub fn landmarks(grammar: Grammar) -> List<Amount> {
+  amounts = grouping_boundaries(grammar) + smallest.for_words_and_gaps(grammar)
+  amounts_among(amounts.map(total => i128(total)))
+}
+
 // An Indian group has two digits, so this many counts show all that a rule does with one.
 const counts_per_rule = 100
 
-// The grouping boundaries, every amount below two rupees, and amounts that use each rule's first
-// counts. They're in order.
+// The landmarks, every amount below two rupees, and amounts that use each rule's first counts.
+// They're in order.
 pub fn samples(grammar: Grammar) -> List<Amount> {
-  var candidates = grouping_boundaries(grammar).map(total => i128(total))
+  var candidates = landmarks(grammar).map(total => i128(total))
   for paise in 0..2 * paise_per_rupee { candidates.push(paise) }
   for uses in coverage.uses_by_rule(grammar) {
     for total in first_counts(uses) { candidates.push(total) }

@@ -18,7 +18,7 @@ type Command =
   | read(grammar: cli.File, phrase: Text)
   // list a grammar's missing and ambiguous wording
   | check(grammar: cli.File)
-  // show where the wording differs from the old C module's, at the grouping boundaries
+  // show where the wording differs from the old C module's, at each grouping boundary and word
   | compare(grammar: cli.File)
 
 Command is cli.Cli

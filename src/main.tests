@@ -83,27 +83,25 @@ test "read prints an amount only if the phrase has exactly one" with scenarios {
   })
 }
 
-test "compare lists the boundaries whose wording would change" with scenarios {
+test "compare lists the amounts whose wording would change" with scenarios {
   with_tool(() => {
-    expect run_command("compare en") == CommandResult { stdout: "compared 95 amounts: 0 changed\n" }
+    expect run_command("compare en")
+      == CommandResult { stdout: "compared 119 amounts: 0 changed\n" }
 
     write_file("short", english_text_with([(`paise = rupees {rupees} and`, "paise =")]))
-    stdout = """
-      0.01
-        old: Rupees Zero and One Paise Only
-        new: One Paise Only
-      0.19
-        old: Rupees Zero and Nineteen Paise Only
-        new: Nineteen Paise Only
-      0.20
-        old: Rupees Zero and Twenty Paise Only
-        new: Twenty Paise Only
-      0.99
-        old: Rupees Zero and Ninety Nine Paise Only
-        new: Ninety Nine Paise Only
-      compared 95 amounts: 4 changed
+    var stdout = ""
+    for paise in 1..100 {
+      // Those with a word of their own, and the boundary at the rupee.
+      if paise > 20 and paise % 10 != 0 and paise != 99 { continue }
+      stdout.add("""
+        0.{paise.zero_pad(2)}
+          old: Rupees Zero and {in_english(paise)} Paise Only
+          new: {in_english(paise)} Paise Only
 
-      """
+        """)
+    }
+
+    stdout.add("compared 119 amounts: 28 changed\n")
     expect run_command("compare short") == CommandResult { exit_code: 1, stdout }
   })
 }

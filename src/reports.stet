@@ -10,10 +10,10 @@ import ./writer
 
 pub data Report { findings: List<Text>, summary: Text }
 
-// Lists the grouping boundaries at which a receipt would change, if the grammar replaced the C
-// module's fixed pattern.
+// Lists the landmarks at which a receipt would change, if the grammar replaced the C module's fixed
+// pattern.
 pub fn compare(grammar: Grammar) -> Report {
-  amounts = boundaries.grouping_boundaries(grammar)
+  amounts = boundaries.landmarks(grammar)
   var findings = List<Text>()
   for total in amounts {
     before = Legacy.fixed_wording(total)

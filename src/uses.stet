@@ -17,6 +17,18 @@ pub fn Demand.for_every_amount() -> Demand {
   Demand { numbers: Span.from(0), position: Position { base: 0, weight: 1 } }
 }
 
+pub fn Demand.amount(self, number: Natural) -> Amount { @position.amount(number) }
+
+pub fn Demand.lowest(self) -> Amount { @amount(@numbers.low) }
+
+// Whether each number's amount is no larger here than in the other. Both rise in even steps, so the
+// two ends decide it.
+pub fn Demand.is_never_above(self, other: Demand) -> Bool {
+  require @numbers == other.numbers
+
+  @lowest() <= other.lowest() and @amount(@numbers.high) <= other.amount(@numbers.high)
+}
+
 // How a form's rules divide these numbers among them. Any that have no rule are left out.
 pub fn Demand.uses_in(self, form: Form) -> List<(read Rule, Use)> {
   irregular = form.rules.filter(rule => rule.is_irregular()).map(rule => rule.numbers)
