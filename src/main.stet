@@ -187,6 +187,10 @@ fn read_phrase(grammar: Grammar, phrase: Str) -> Bool {
 }
 
 fn print_report(report: Report) -> Bool {
+  // A report is clean just when it prints nothing but its summary.
+  claim Console.print.calls.size == report.findings.size + 1
+  claim result == (Console.print.calls.size == 1)
+
   for finding in report.findings { Console.print(finding) }
   Console.print(report.summary)
   report.findings.is_empty()

@@ -183,3 +183,13 @@ test "check lists one word for two numbers, however far into a rule they are" wi
 fn in_english(number: Natural) -> Text {
   Legacy.fixed_wording(number * 100).trim_prefix("Rupees ").trim_suffix(" Only")
 }
+
+test "a report that lists just one thing exits with 1" with scenarios {
+  with_tool(() => {
+    write_file("draft", english_text_with([("14 = Fourteen", "")]))
+    expect run_command("check draft") == CommandResult {
+      exit_code: 1,
+      stdout: "missing: the word for 14\ntried 1072 amounts: 10 withheld\n",
+    }
+  })
+}
