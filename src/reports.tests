@@ -16,6 +16,27 @@ test "compare lists a change if any one English word is misspelled, blank or del
   }
 }
 
+test "compare counts a word in capitals as a change" {
+  report = compare(english_with([("11 = Eleven", "11 = ELEVEN")]))
+  expect report.summary == "compared 119 amounts: 2 changed"
+  expect report.findings == [
+    "0.11\n  old: Rupees Zero and Eleven Paise Only\n  new: Rupees Zero and ELEVEN Paise Only",
+    "11.00\n  old: Rupees Eleven Only\n  new: Rupees ELEVEN Only",
+  ]
+}
+
+test "compare counts every difference that reading ignores as a change" {
+  word = each("lakh", "La kh", "La-kh", "Lakh,", "La\u{ad}kh", "\u{ff2c}akh")
+  expect vocabulary.letters_of(word) == vocabulary.letters_of("Lakh")
+  expect compare(english_with([("lakh = Lakh", "lakh = {word}")])).findings.first()
+    == "1,00,000.00\n  old: Rupees One Lakh Only\n  new: Rupees One {word} Only"
+}
+
+test "compare counts a pattern's spacing as a change" {
+  expect compare(english_with([(`{count} lakh`, `{count}+lakh`)])).findings.first()
+    == "1,00,000.00\n  old: Rupees One Lakh Only\n  new: Rupees OneLakh Only"
+}
+
 test "check lists a missing word once, however many phrases it stops" {
   expect check(english_with([("lakh = Lakh", "")])).findings == ["missing: the word for lakh"]
 }
