@@ -34,6 +34,21 @@ test "a mistake in the layout is reported with its line" {
   }
 }
 
+test "a comment is refused wherever it starts, unless it has the line to itself" {
+  lines = english_text.lines()
+  for index, line in lines {
+    if line.starts_with("//") { continue }
+    for at in 1..=line.size {
+      var edited = lines.map(each => "{each}")
+      edited[index] = "{line[..at]}//note{line[at..]}"
+      expect parse(edited.join("\n")) fails mistake
+        and mistake == bad(index + 1, "a comment needs a line of its own")
+    }
+  }
+
+  expect english_with([("[words]", "[words]\n//note\n  // lakh = Lac")]) == english()
+}
+
 test "a rule is refused if it could loop, lose part of a number or contradict another" {
   for (rules, expected) in [
     (`1.. = {count}`, "a rule with no unit can only use a form that's above its own"),

@@ -193,3 +193,13 @@ test "a report that lists just one thing exits with 1" with scenarios {
     }
   })
 }
+
+test "a comment that touches a word is refused, and never printed" with scenarios {
+  with_tool(() => {
+    write_file("draft", english_text_with([("lakh = Lakh", "lakh = Lakh// or Lac?")]))
+    expect run_command("spell draft 100000") == CommandResult {
+      exit_code: 2,
+      stderr: "rupee-words: draft:47: a comment needs a line of its own\n",
+    }
+  })
+}
