@@ -1,7 +1,7 @@
 # Notes
 
 ## Open questions
-None.
+- Should `audit` know the halves of a spelling that has a space in it? By the ticket's words it doesn't: with `dozen = A Dozen`, a line that doesn't read is listed as `unknown word: "A"`. A line that reads still passes.
 
 ## Rules that must always hold
 1. A phrase that's released reads back as exactly my amount, to the paisa, and as no other.
@@ -9,18 +9,21 @@ None.
 3. Two different amounts never get the same released wording in one language.
 4. The amount that's spelled is the one that I typed. It's never rounded or guessed at.
 5. If a phrase has all its words and only one meaning, I get it, whatever else is wrong with the grammar's words.
-6. If I misspell, blank or delete any one word of the English grammar, `compare` lists a change.
+6. If I misspell, blank or delete any one ordinary word of the English grammar, `compare` lists a change.
 7. Every word that any receipt can carry is in at least one amount that `check` tries, and in one that `compare` tries.
+8. `audit` passes a line exactly when its words can mean its figures and no other amount. So whatever `spell` prints passes, by the same grammar.
+9. An `also` line never changes or supplies a printed phrase. At most it has one withheld.
+10. The supplied grammars spell every amount exactly as they would without their `also` lines.
 
 ## Other rules
 - One language is one grammar file. Two files, or two versions of one file, aren't checked against each other.
 - Wording is the same if it differs only in case, spaces, dashes, commas, invisible characters or encoding. Look-alikes, such as x and the Cyrillic х, stay different words.
-- When two amounts share a wording, neither keeps it.
+- When two amounts share a wording by ordinary lines, neither keeps it. If it takes an `also` line to read one's phrase as the other, only the one that would print that phrase is withheld.
 - No amount is negative. `read` ignores dashes, so it takes "Rupees -Five Only" as 5.00.
 - Any well-formed grammar is used, with no approval and no end marker.
 - An amount is rupees in ASCII digits, with at most two decimal places. Commas are optional, but have to be in the Indian places.
 - The largest amount is 92,23,37,20,36,85,47,758.07, which is all that the C module's 64-bit paise can hold.
-- A line of input that isn't an amount, even a blank one, is reported, and the other lines are still spelled.
+- A line of `spell`'s input that isn't an amount, even a blank one, is reported, and the other lines are still spelled.
 - An irregular form doesn't cancel its number's regular wording, which `read` still accepts and no other amount may use.
 - A malformed line makes the whole grammar unusable. A missing word or rule stops only the phrases that need it.
 - A word can't be invisible, or hold control characters or marks that change the direction of text.
@@ -33,3 +36,9 @@ None.
 - An ambiguous phrase is reported with two of its meanings, though it may have more.
 - The grouping boundaries are each power of ten and each end of a rule's range, in rupees, with a paisa and a rupee to either side. They also have an amount for the lowest and the highest number that each rule words, wherever it stands, as in the paise or the lakhs.
 - `compare` counts any difference as a change, even in case or spacing.
+- `also` lines add no amounts to those that `check` and `compare` try, and what only they lack isn't listed as missing. So neither command shows a misspelled `also` line.
+- `also = Too` is an ordinary word whose key is `also`. `[amount]` needs its three ordinary lines, whatever `also` lines it has.
+- `audit` looks for an unknown word between spaces of any kind, such as tabs and no-break spaces. A part that reading ignores altogether, such as a lone dash, is never unknown.
+- In an unknown word, control characters and marks that change the direction of text are escaped. Quotes and backslashes are left as typed, and a byte that isn't UTF-8 shows as U+FFFD.
+- `audit`'s summary has one form, even in `audited 1 lines: 0 listed`. If its grammar or its input can't be read, it prints no findings and no summary.
+- In English, a full stop is read only after "Only" or "Rs", and rupees and paise always have "and" between them.
