@@ -115,6 +115,36 @@ test "both hold when the marks of one word mingle with the next one's" {
   _ = check_release(sketch)
 }
 
+test "both hold with also lines" (seed: u64) {
+  set_time_limit(120s)
+  sketch = Sketch.with_also_lines(seed, plain_letters)
+  check_reader(sketch)
+  _ = check_release(sketch)
+}
+
+test "also lines change no phrase and fill no gap, though they may have one withheld" (seed: u64) {
+  plain = grammar_file.parse(Sketch(seed, plain_letters).source())
+  wider = grammar_file.parse(Sketch.with_also_lines(seed, plain_letters).source())
+  for total in every_amount() {
+    before = release(plain, total) catch e {
+      expect release(wider, total) fails reason
+        and if e is :ambiguous(_) { reason is :ambiguous(_) } else { reason == e }
+      continue
+    }
+
+    after = release(wider, total) catch :ambiguous(_) { continue }
+    expect after.phrase == before.phrase
+  }
+}
+
+test "also lines add no gaps, and no amounts to try" (seed: u64) {
+  plain = grammar_file.parse(Sketch(seed, plain_letters).source())
+  wider = grammar_file.parse(Sketch.with_also_lines(seed, plain_letters).source())
+  expect coverage.gaps(wider) == coverage.gaps(plain)
+  expect boundaries.landmarks(wider) == boundaries.landmarks(plain)
+  expect boundaries.samples(wider) == boundaries.samples(plain)
+}
+
 fn steps_for(sketch: Sketch, amounts: [Amount]) -> List<Step> {
   amounts.flat_map(total => sketch.steps(total / 100, total % 100))
 }

@@ -5,14 +5,19 @@ import ./amount { Natural, paise_per_rupee }
 import ./grammar { Form, Grammar, Rule }
 import ./patterns { FormId, Mistake, Pattern, Role, Scope }
 import ./spans { Span, Unit }
-import ./vocabulary { Vocabulary, Word }
+import ./vocabulary { AlsoWord, Vocabulary, Word }
 
 pub data BadGrammar { line: Int?, message: Text }
 
 // A line such as "lakh = लाख".
 data Entry { line: Int, key: Str, value: Str }
 
-data Section { line: Int, name: Str, entries: List<Entry> = [] }
+data Section {
+  line: Int,
+  name: Str,
+  entries: List<Entry> = [],
+  also_entries: List<Entry> = [],  // the lines that begin with "also", without that word
+}
 
 pub fn parse(text: Str) -> Grammar {
   sections = split_sections(text)
@@ -22,8 +27,10 @@ pub fn parse(text: Str) -> Grammar {
   var forms = List<Form>()
   for id, section in form_sections { forms.push(parse_form(section, id, form_names)) }
 
+  words = section_named(sections, "words")
   Grammar {
-    words: parse_words(section_named(sections, "words")),
+    words: parse_words(words),
+    also_words: parse_also_words(words),
     amounts: parse_amounts(section_named(sections, "amount"), form_names),
     forms,
   }
@@ -50,10 +57,21 @@ fn split_sections(text: Str) -> List<Section> {
     (key, some(value)) = content.cut('=') else fail bad(line, "expected [SECTION] or KEY = VALUE")
     if sections.is_empty() { fail bad(line, "expected a section, such as [words]") }
     entry = Entry { line, key: key.trim(), value: unicode.trim(value) }
-    sections[sections.size - 1].entries.push(entry)
+    sections[sections.size - 1].add(entry)
   }
 
   sections
+}
+
+// The key has been trimmed, so "also = Too" is an ordinary line whose key is "also".
+fn Section.add(edit self, entry: Entry) {
+  from entry
+
+  if @name == "words" and entry.key.strip_prefix("also ") is some(key) {
+    @also_entries.push(Entry { ..entry, key: key.trim() })
+  } else {
+    @entries.push(entry)
+  }
 }
 
 fn section_named(sections: [Section], name: Str) -> read Section {
@@ -63,16 +81,26 @@ fn section_named(sections: [Section], name: Str) -> read Section {
 
 fn parse_words(section: Section) -> Vocabulary {
   var words: Vocabulary = Map(), keys = Set<Text>()
-  for Entry { line, key, value } in section.entries {
-    if not patterns.is_key(key) { fail bad(line, "a key is made of a-z, 0-9, _ and .") }
-    if not keys.add(key) { fail bad(line, "{key} is repeated") }
-
-    // A blank is a word that hasn't been translated yet, so it's missing.
-    if value.is_empty() { continue }
-    words[key] = Word.of(value) else fail bad(line, "a word has to be visible and safe to print")
+  for entry in section.entries {
+    if not keys.add(entry.key) { fail bad(entry.line, "{entry.key} is repeated") }
+    if parse_word(entry) is some(word) { words[entry.key] = word }
   }
 
   words
+}
+
+fn parse_also_words(section: Section) -> List<AlsoWord> {
+  section.also_entries.filter_map(entry => {
+    some(AlsoWord { key: entry.key, word: try parse_word(entry) })
+  })
+}
+
+fn parse_word(entry: Entry) -> Word? {
+  if not patterns.is_key(entry.key) { fail bad(entry.line, "a key is made of a-z, 0-9, _ and .") }
+
+  // A blank is a word that hasn't been translated yet, so it's missing.
+  if entry.value.is_empty() { return none }
+  Word.of(entry.value) else fail bad(entry.line, "a word has to be visible and safe to print")
 }
 
 // The lines of [amount], and what each one's pattern has to say.

@@ -69,3 +69,31 @@ test "a rule is refused if it could loop, lose part of a number or contradict an
     expect parse("[number]\n{rules}") fails BadGrammar { message, .. } and message == expected
   }
 }
+
+test "an also spelling may come first or repeat a key, and a blank one adds nothing" {
+  language = english_with([("[words]", "[words]\nalso 1 = Ek\nalso 1 =\nalso   1 = A")])
+  expect language.words == english().words
+  expect language.also_words.filter(also => also.key == "1").map(also => also.word.text)
+    == ["Ek", "A"]
+}
+
+test "also is still a key like any other" {
+  language = english_with([("[words]", "[words]\nalso = Too\nalso also = Plus\nalso.x = Besides")])
+  expect language.words.get("also")?.text == "Too"
+  expect language.words.get("also.x")?.text == "Besides"
+  expect language.also_words[0].key == "also" and language.also_words[0].word.text == "Plus"
+}
+
+test "an also spelling has to be well formed" {
+  for (entry, expected) in [
+    ("also Lakh = Lac", "a key is made of a-z, 0-9, _ and ."),
+    ("also Lakh =", "a key is made of a-z, 0-9, _ and ."),
+    ("also also lakh = Lac", "a key is made of a-z, 0-9, _ and ."),
+    ("also\tlakh = Lac", "a key is made of a-z, 0-9, _ and ."),
+    ("also lakh", "expected [SECTION] or KEY = VALUE"),
+    ("also lakh = -", "a word has to be visible and safe to print"),
+    ("also lakh = \u{202e}Lac", "a word has to be visible and safe to print"),
+  ] {
+    expect parse("[words]\n{entry}") fails mistake and mistake == bad(2, expected)
+  }
+}

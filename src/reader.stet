@@ -8,7 +8,7 @@ import ./amount { Amount, Natural }
 import ./grammar { Form, Grammar, Rule }
 import ./patterns { FormId, Piece, has_role }
 import ./spans { Block, Span, Unit, is_in_block }
-import ./vocabulary { Place }
+import ./vocabulary { Place, Word }
 
 pub type Reading =
   | no_amount
@@ -103,15 +103,22 @@ spec fn Search.piece_fits(self, piece: Piece, number: Natural, start: Place, end
 
   match piece {
     :separator(_) => start == end
-    :word(key) => @grammar.words.get(key) is some(word) and word.end_in(@letters, start) == end
-    :counted_word(suffix) =>
-      @grammar.words.get("{number}{suffix}") is some(word) and word.end_in(@letters, start) == end
+    :word(key) => @key_fits(key, start, end)
+    :counted_word(suffix) => @key_fits("{number}{suffix}", start, end)
     :slot(_, form) => form < @grammar.forms.size and any rule in @grammar.forms[form].rules {
       rest = number % rule.unit
       rule.numbers.has(number)
         and @fits(rule.pattern_for(rest), number / rule.unit, rest, start, end)
     }
   }
+}
+
+// Whether they're any of the key's spellings.
+spec fn Search.key_fits(self, key: Str, start: Place, end: Place) -> Bool {
+  (@grammar.words.get(key) is some(word) and word.end_in(@letters, start) == end)
+    or any also in @grammar.also_words {
+      also.key == key and also.word.end_in(@letters, start) == end
+    }
 }
 
 // The letters from some start up to `end` can mean `value`.
@@ -260,16 +267,13 @@ fn Search.match_piece(
 
   match piece {
     :separator(_) => [Match { end: start, value: 0 }]
-    :word(key) => {
-      word = @grammar.words.get(key) else return []
-      end = word.end_in(@letters, start) else return []
-      [Match { end, value: 0 }]
-    }
-    :counted_word(suffix) => @grammar.words.filter_map((key, word) => {
-      end = try word.end_in(@letters, start)
-      count = try patterns.count_in_key(key, suffix)
-      if wanted.has(count) { some(Match { end, value: count }) } else { none }
-    })
+    :word(key) => @match_word(key, start)
+    :counted_word(suffix) => @grammar.words.filter_map(
+      (key, word) => @match_count(key, word, suffix, wanted, start)
+    )
+      + @grammar.also_words.filter_map(also => {
+        @match_count(also.key, also.word, suffix, wanted, start)
+      })
     :slot(_, form) => {
       if memo.get((form, wanted, start)) is some(known) { return known }
       matches = @match_form(edit memo, @grammar.forms[form], wanted, start)
@@ -277,4 +281,33 @@ fn Search.match_piece(
       matches
     }
   }
+}
+
+fn Search.match_word(self, key: Str, start: Place) -> List<Match> {
+  var matches = List<Match>()
+  if @grammar.words.get(key)?.end_in(@letters, start) is some(end) {
+    matches.push(Match { end, value: 0 })
+  }
+
+  for also in @grammar.also_words {
+    if also.key == key and also.word.end_in(@letters, start) is some(end) {
+      matches.push(Match { end, value: 0 })
+    }
+  }
+
+  matches
+}
+
+// Matches one spelling, if its key is one of the wanted counts and then the suffix.
+fn Search.match_count(
+  self,
+  key: Str,
+  word: Word,
+  suffix: Str,
+  wanted: Span,
+  start: Place,
+) -> Match? {
+  end = try word.end_in(@letters, start)
+  count = try patterns.count_in_key(key, suffix)
+  if wanted.has(count) { Match { end, value: count } } else { none }
 }

@@ -21,6 +21,20 @@ test "two amounts that share a wording are both withheld, and others aren't" {
   expect release(language, 8_500).phrase == "Rupees Eighty Five Only"
 }
 
+test "an also spelling withholds only the amount whose phrase it gives a second meaning" {
+  language = english_with([("[words]", "[words]\nalso 90 = Nineteen\nalso 20 = TWENTY")])
+  expect release(language, 1_900) fails :ambiguous(9_000)
+  expect release(language, 9_000).phrase == "Rupees Ninety Only"
+  expect release(language, 2_000).phrase == "Rupees Twenty Only"
+}
+
+test "an also spelling is read, but never printed in place of a missing word" {
+  language = english_with([("\nlakh = Lakh\n", "\nalso lakh = Lac\n")])
+  expect release(language, 10_000_000) fails :missing_word("lakh")
+  expect coverage.gaps(language) == [:word("lakh")]
+  expect read_back(language, "Rupees One Lac Only") == :exactly(10_000_000)
+}
+
 test "a joiner between two marks doesn't make a wording different" {
   language = english_with([("Two", "ज\u{94d}\u{93c}"), ("Three", "ज\u{94d}\u{200d}\u{93c}")])
   expect release(language, 200) fails :ambiguous(300)

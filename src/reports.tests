@@ -51,6 +51,11 @@ test "check finds a number's word that's given to another number" {
   }
 }
 
+test "check lists a phrase that an also line makes ambiguous" {
+  expect check(english_with([("[words]", "[words]\nalso 90 = Nineteen")])).findings
+    .has(`ambiguous: 19.00 is "Rupees Nineteen Only", but its wording could also mean 90.00`)
+}
+
 test "check finds an order that hides where a group ends" {
   expect check(english_with([(`{count} lakh`, `lakh {count}`)])).findings[0]
     == `ambiguous: 20,00,001.00 is "Rupees Lakh Twenty One Only", `

@@ -24,17 +24,16 @@ pub type Sketch {
   rupees: Shape,
   paise: Shape,
   both: Shape,
+  also_words: List<(Text, Text)> = [],
 }
 
 // With few letters, words often repeat or run together. A few are left out.
 pub fn Sketch.new(seed: u64, letters: [Str]) -> Sketch {
-  var rng = random.new(seed), keys = copy plain_keys, words = Map<Text, Text>()
-  for count in 0..=max_rupees { keys.extend(suffixes.map(suffix => "{count}{suffix}")) }
-
+  var rng = random.new(seed), words = Map<Text, Text>()
   longest = 1 + rng.below(4)
-  for key in keys {
+  for key in every_key() {
     if rng.below(25) == 0 { continue }
-    words[key] = List.filled_by(1 + rng.below(longest), _ => pick(edit rng, letters)).join("")
+    words[key] = draw_word(edit rng, letters, longest)
   }
 
   rupees = Part.count(2)
@@ -46,6 +45,31 @@ pub fn Sketch.new(seed: u64, letters: [Str]) -> Sketch {
     paise: draw_shape(edit rng, if rng.below(3) == 0 { [rupees, paise] } else { [paise] }),
     both: draw_shape(edit rng, [rupees, paise]),
   }
+}
+
+// The same sketch as `new` draws, with also lines added.
+pub fn Sketch.with_also_lines(seed: u64, letters: [Str]) -> Sketch {
+  var rng = random.new(~seed), sketch = Sketch(seed, letters)
+  for key in every_key() {
+    odds = if sketch.words.has(key) { 12 } else { 2 }
+    for _ in 0..2 {
+      if rng.below(odds) == 0 {
+        sketch.also_words.push((key, draw_word(edit rng, letters, 4)))
+      }
+    }
+  }
+
+  sketch
+}
+
+fn every_key() -> List<Text> {
+  var keys = copy plain_keys
+  for count in 0..=max_rupees { keys.extend(suffixes.map(suffix => "{count}{suffix}")) }
+  keys
+}
+
+fn draw_word(edit rng: Rng, letters: [Str], longest: Int) -> Text {
+  List.filled_by(1 + rng.below(longest), _ => pick(edit rng, letters)).join("")
 }
 
 fn pick<T: Copy>(edit rng: Rng, choices: [T]) -> T { choices[rng.below(choices.size)] }
@@ -121,6 +145,7 @@ pub fn Sketch.source(self) -> Text {
   }
 
   text.add("[words]\n")
+  for (key, word) in @also_words { text.add("also {key} = {word}\n") }
   for key, word in @words { text.add("{key} = {word}\n") }
   text
 }
@@ -145,7 +170,8 @@ fn shape_source(shape: Shape, count: Str = "count", rest: Str = "rest") -> Text 
   text
 }
 
-// An irregular form is written in place of the regular one, but both are understood.
+// An irregular form is written in place of the regular one, but both are understood. An also line
+// is only understood.
 pub type Usage = written | understood
 
 // There's at most one that's written, and none if a word or a rule is missing.
@@ -161,8 +187,8 @@ fn Sketch.fill(self, usage: Usage, shape: Shape, count: Int, rest: Int) -> List<
   var phrases: List<Text> = [""]
   for (joint, part) in shape {
     choices = match part {
-      :word(key) => @look_up(key)
-      :counted(suffix) => @look_up("{count}{suffix}")
+      :word(key) => @look_up(usage, key)
+      :counted(suffix) => @look_up(usage, "{count}{suffix}")
       :count(form) => @say(usage, form, count)
       :rest(form) => @say(usage, form, rest)
     }
@@ -173,8 +199,10 @@ fn Sketch.fill(self, usage: Usage, shape: Shape, count: Int, rest: Int) -> List<
   phrases
 }
 
-fn Sketch.look_up(self, key: Str) -> List<Text> {
-  if @words.get(key) is some(word) { [word] } else { [] }
+fn Sketch.look_up(self, usage: Usage, key: Str) -> List<Text> {
+  ordinary: List<Text> = if @words.get(key) is some(word) { [word] } else { [] }
+  if usage == :written { return ordinary }
+  ordinary + @also_words.filter(also => also.0 == key).map(also => also.1)
 }
 
 fn Sketch.say(self, usage: Usage, form: Int, number: Int) -> List<Text> {

@@ -117,6 +117,9 @@ table standard_spelling(c: Char) -> Str? {
 // Words by their keys, such as "lakh" or "47". A key is never part of a phrase.
 pub type Vocabulary = Map<Text, Word>
 
+// Another spelling for a key, which is read but never printed.
+pub data AlsoWord { key: Text, word: Word }
+
 // A part of a phrase whose words haven't been looked up yet.
 pub type Token = key(Text) | separator(Text)
 
