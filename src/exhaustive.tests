@@ -223,6 +223,26 @@ test "check tries the smallest amount for each word and gap, once and in order" 
   expect tried == Set.of(tried + amounts_to_try(sketch, language)).keys().sorted()
 }
 
+test "each kind of also line often gives a sketch wordings that it wouldn't otherwise read" {
+  set_time_limit(120s)
+  var words = 0, patterns_read = 0, rules = 0
+  for seed in 0..20 {
+    sketch = Sketch.with_also_lines(u64(seed), plain_letters)
+    plain = grammar_file.parse(Sketch(u64(seed), plain_letters).source())
+    wider = grammar_file.parse(sketch.source())
+    meanings = meanings_in(sketch)
+    words += Int(misses_any(Grammar { ..wider, also_words: [] }, meanings))
+    patterns_read += Int(misses_any(Grammar { ..wider, amounts: plain.amounts }, meanings))
+    rules += Int(misses_any(Grammar { ..wider, forms: plain.forms }, meanings))
+  }
+
+  expect words >= 5 and patterns_read >= 5 and rules >= 5
+}
+
+fn misses_any(language: Grammar, meanings: Meanings) -> Bool {
+  meanings.any((phrase, _) => read_back(language, phrase) == :no_amount)
+}
+
 test "the sketches have every kind of rule, and often reach each outcome" {
   drawn = List.filled_by(20, seed => Sketch(u64(seed), plain_letters))
   sources = drawn.map(sketch => sketch.source())

@@ -44,7 +44,20 @@ pub fn Rule.blocks(self, wanted: Span) -> List<Block> {
 
 // One way to word numbers. A language may have several, such as one for a number that stands alone
 // and another for one that comes before "lakh".
-pub data Form { name: Text, rules: List<Rule> = [] }
+pub data Form {
+  name: Text,
+  rules: List<Rule>,
+  also_rules: List<Rule>,  // these are read but never printed, and may overlap any others
+}
+
+pub spec fn Form.all_rules(self) -> [Rule] { @rules + @also_rules }
+
+// Reading goes through both lists by position, since joining them would copy every rule.
+pub fn Form.rule_at(self, at: Size) -> read Rule {
+  claim result == @all_rules()[at]
+
+  if at < @rules.size { @rules[at] } else { @also_rules[at - @rules.size] }
+}
 
 // An irregular form comes before a regular rule, wherever it's written.
 pub fn Form.rule_for(self, number: Natural) -> read Rule? {
@@ -64,7 +77,10 @@ pub fn Form.rule_for(self, number: Natural) -> read Rule? {
 
 // This condition is why writing and reading come to an end.
 pub type Forms = List<Form>
-  where every id in 0..it.size { it[id].rules.all(rule => rule.makes_progress(id)) }
+  where every id in 0..it.size {
+    it[id].rules.all(rule => rule.makes_progress(id))
+      and it[id].also_rules.all(rule => rule.makes_progress(id))
+  }
 
 // The unit of `amounts` is the rupee, so its count is the rupees and its rest is the paise.
 pub data Grammar { words: Vocabulary, also_words: List<AlsoWord>, amounts: Form, forms: Forms }

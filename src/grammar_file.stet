@@ -67,7 +67,7 @@ fn split_sections(text: Str) -> List<Section> {
 fn Section.add(edit self, entry: Entry) {
   from entry
 
-  if @name == "words" and entry.key.strip_prefix("also ") is some(key) {
+  if entry.key.strip_prefix("also ") is some(key) {
     @also_entries.push(Entry { ..entry, key: key.trim() })
   } else {
     @entries.push(entry)
@@ -110,15 +110,23 @@ table AmountLine | says_rupees: Bool | says_paise: Bool {
   both           | true              | true
 }
 
+fn AmountLine.of(entry: Entry) -> AmountLine {
+  AmountLine.from_name(entry.key) else fail bad(entry.line, "expected rupees, paise or both")
+}
+
+fn AmountLine.parse(self, entry: Entry, scope: Scope) -> Pattern {
+  parse_pattern(entry.value, scope, @says_rupees, @says_paise) catch e {
+    fail bad(entry.line, e.message)
+  }
+}
+
 fn parse_amounts(section: Section, form_names: [Text]) -> Form {
   scope = Scope { count_name: "rupees", rest_name: "paise", default_form: "number", form_names }
   var found = Map<AmountLine, Pattern>()
-  for Entry { line, key, value } in section.entries {
-    kind = AmountLine.from_name(key) else fail bad(line, "expected rupees, paise or both")
-    if found.has(kind) { fail bad(line, "{key} is repeated") }
-    found[kind] = parse_pattern(value, scope, kind.says_rupees, kind.says_paise) catch e {
-      fail bad(line, e.message)
-    }
+  for entry in section.entries {
+    kind = AmountLine.of(entry)
+    if found.has(kind) { fail bad(entry.line, "{entry.key} is repeated") }
+    found[kind] = kind.parse(entry, scope)
   }
 
   incomplete = bad(section.line, "[amount] needs a line for each of rupees, paise and both")
@@ -126,19 +134,27 @@ fn parse_amounts(section: Section, form_names: [Text]) -> Form {
   paise = found.get(:paise) else fail incomplete
   both = found.get(:both) else fail incomplete
 
+  // A rule has two patterns, so each also line is paired with the ordinary lines.
+  rules = amount_rules(rupees, paise, both)
+  also_rules = section.also_entries.flat_map(entry => {
+    kind = AmountLine.of(entry)
+    pattern = kind.parse(entry, scope)
+    match kind {
+      :rupees => amount_rules(pattern, paise, both)
+      :paise => amount_rules(rupees, pattern, both)
+      :both => amount_rules(rupees, paise, pattern)
+    }
+  })
+
+  Form { name: "amount", rules, also_rules: also_rules.filter(rule => not rules.has(rule)) }
+}
+
+fn amount_rules(rupees: Pattern, paise: Pattern, both: Pattern) -> List<Rule> {
   unit = paise_per_rupee
-  Form {
-    name: "amount",
-    rules: [
-      Rule {
-        numbers: Span { low: 0, high: unit - 1 },
-        unit,
-        without_rest: rupees,
-        with_rest: paise,
-      },
-      Rule { numbers: Span.from(unit), unit, without_rest: rupees, with_rest: both },
-    ],
-  }
+  [
+    Rule { numbers: Span { low: 0, high: unit - 1 }, unit, without_rest: rupees, with_rest: paise },
+    Rule { numbers: Span.from(unit), unit, without_rest: rupees, with_rest: both },
+  ]
 }
 
 fn parse_form(section: Section, id: FormId, form_names: [Text]) -> Form {
@@ -153,7 +169,11 @@ fn parse_form(section: Section, id: FormId, form_names: [Text]) -> Form {
     rules.push(rule)
   }
 
-  Form { name: section.name, rules }
+  also_rules = section.also_entries.map(entry => {
+    parse_rule(entry, id, scope) catch e { fail bad(entry.line, e.message) }
+  })
+
+  Form { name: section.name, rules, also_rules }
 }
 
 fn are_rivals(a: Rule, b: Rule) -> Bool {

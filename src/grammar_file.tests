@@ -67,6 +67,9 @@ test "a rule is refused if it could loop, lose part of a number or contradict an
     ("1..9 = #\n5 = a\n5 = b", "this overlaps the rule on line 3"),
   ] {
     expect parse("[number]\n{rules}") fails BadGrammar { message, .. } and message == expected
+    if rules.lines().size == 1 {
+      expect parse("[number]\nalso {rules}") fails mistake and mistake == bad(2, expected)
+    }
   }
 }
 
@@ -96,4 +99,22 @@ test "an also spelling has to be well formed" {
   ] {
     expect parse("[words]\n{entry}") fails mistake and mistake == bad(2, expected)
   }
+}
+
+test "an also pattern has to be well formed, and doesn't stand in for an ordinary one" {
+  start = "[words]\n[number]\n[amount]\nrupees = \{rupees}\npaise = \{paise} p\n"
+  both = `both = {rupees} {paise} p`
+  for (lines, expected) in [
+    ("also {both}", bad(3, "[amount] needs a line for each of rupees, paise and both")),
+    ("also cents = a\n{both}", bad(6, "expected rupees, paise or both")),
+    ("also both = \{rupees}\n{both}", bad(6, "the pattern leaves out the paise")),
+    ("also both =\n{both}", bad(6, "a pattern has to begin and end with a word or a slot")),
+  ] {
+    expect parse(start + lines) fails mistake and mistake == expected
+  }
+}
+
+test "also rules may overlap anything, but ordinary rules around them still can't" {
+  expect parse("[number]\nalso 1..9 = #\n1..9 = #\nalso 1..9 = #\n9..19 = #") fails mistake
+    and mistake == bad(5, "this overlaps the rule on line 3")
 }

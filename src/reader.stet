@@ -1,7 +1,7 @@
 // Reads a phrase back from its text alone, trying every way that the grammar's rules could fit it.
 //
 // An irregular form doesn't cancel the regular reading. Someone who says "a dozen" still
-// understands "twelve", so no other number may be worded that way.
+// understands "twelve", so no other number may be worded that way. The same goes for also lines.
 part proofs/reader
 
 import ./amount { Amount, Natural }
@@ -62,7 +62,7 @@ data Search { grammar: read Grammar, letters: Str }
 
 // Whether the letters from `start` to `end` word this number, by any of the form's rules for it.
 spec fn Search.form_fits(self, form: Form, number: Natural, start: Place, end: Place) -> Bool {
-  any rule in form.rules {
+  any rule in form.all_rules() {
     rule.numbers.has(number) and @rule_fits(rule, number, start, end)
   }
 }
@@ -105,7 +105,7 @@ spec fn Search.piece_fits(self, piece: Piece, number: Natural, start: Place, end
     :separator(_) => start == end
     :word(key) => @key_fits(key, start, end)
     :counted_word(suffix) => @key_fits("{number}{suffix}", start, end)
-    :slot(_, form) => form < @grammar.forms.size and any rule in @grammar.forms[form].rules {
+    :slot(_, form) => form < @grammar.forms.size and any rule in @grammar.forms[form].all_rules() {
       rest = number % rule.unit
       rule.numbers.has(number)
         and @fits(rule.pattern_for(rest), number / rule.unit, rest, start, end)
@@ -177,12 +177,13 @@ fn Search.match_form(self, edit memo: Memo, form: Form, wanted: Span, start: Pla
   claim @is_right(memo) and is_distinct(result) and @answers_form(result, form, wanted, start)
 
   var matches = List<Match>()
-  for at, rule in form.rules {
+  for at in 0..form.rules.size + form.also_rules.size {
     invariant @is_right(memo)
       and is_distinct(matches)
       and @are_meanings(matches, form, wanted, start)
-    invariant every done in form.rules[..at] { @covers_rule(matches, done, wanted, start) }
+    invariant every done in form.all_rules()[..at] { @covers_rule(matches, done, wanted, start) }
 
+    rule = form.rule_at(at)
     blocks = rule.blocks(wanted)
     for block_at, block in blocks {
       invariant @is_right(memo)

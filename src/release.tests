@@ -35,6 +35,14 @@ test "an also spelling is read, but never printed in place of a missing word" {
   expect read_back(language, "Rupees One Lac Only") == :exactly(10_000_000)
 }
 
+test "an also rule is read, but never printed in place of a missing rule" {
+  language = english_with([("\n1,000..99,999 by", "\nalso 1,000..99,999 by")])
+  expect release(language, 150_000) fails :missing_rule("number", 1_500)
+  expect coverage.gaps(language).map(gap => gap.description())
+    == ["a rule in [number] for 1000..99999"]
+  expect read_back(language, "Rupees Two Lakh One Thousand Only") == :exactly(20_100_000)
+}
+
 test "a joiner between two marks doesn't make a wording different" {
   language = english_with([("Two", "ज\u{94d}\u{93c}"), ("Three", "ज\u{94d}\u{200d}\u{93c}")])
   expect release(language, 200) fails :ambiguous(300)

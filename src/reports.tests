@@ -56,6 +56,13 @@ test "check lists a phrase that an also line makes ambiguous" {
     .has(`ambiguous: 19.00 is "Rupees Nineteen Only", but its wording could also mean 90.00`)
 }
 
+test "also rules add no amounts, and what only they lack isn't missing" {
+  language =
+    english_with([("[words]", "also 12 = dozen\nalso 144 = gross\n[words]\ngross = Gross")])
+  expect compare(language) == Report { findings: [], summary: "compared 119 amounts: 0 changed" }
+  expect check(language) == Report { findings: [], summary: "tried 1072 amounts: 0 withheld" }
+}
+
 test "check finds an order that hides where a group ends" {
   expect check(english_with([(`{count} lakh`, `lakh {count}`)])).findings[0]
     == `ambiguous: 20,00,001.00 is "Rupees Lakh Twenty One Only", `

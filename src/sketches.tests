@@ -25,6 +25,8 @@ pub type Sketch {
   paise: Shape,
   both: Shape,
   also_words: List<(Text, Text)> = [],
+  also_lines: List<(Int, Line)> = [],     // each with its form
+  also_shapes: List<(Text, Shape)> = [],  // each with its name in [amount]
 }
 
 // With few letters, words often repeat or run together. A few are left out.
@@ -36,20 +38,53 @@ pub fn Sketch.new(seed: u64, letters: [Str]) -> Sketch {
     words[key] = draw_word(edit rng, letters, longest)
   }
 
-  rupees = Part.count(2)
-  paise = Part.rest(0)
   Sketch {
     words,
     forms: List.filled_by(form_names.size, form => draw_form(edit rng, form)),
-    rupees: draw_shape(edit rng, if rng.below(5) == 0 { [rupees, paise] } else { [rupees] }),
-    paise: draw_shape(edit rng, if rng.below(3) == 0 { [rupees, paise] } else { [paise] }),
-    both: draw_shape(edit rng, [rupees, paise]),
+    rupees: draw_amount(edit rng, "rupees"),
+    paise: draw_amount(edit rng, "paise"),
+    both: draw_amount(edit rng, "both"),
   }
+}
+
+fn draw_amount(edit rng: Rng, name: Str) -> Shape {
+  (rupees, paise) = (Part.count(2), Part.rest(0))
+  needed: List<Part> = match name {
+    "rupees" if rng.below(5) > 0 => [rupees]
+    "paise" if rng.below(3) > 0 => [paise]
+    else => [rupees, paise]
+  }
+
+  draw_shape(edit rng, needed)
 }
 
 // The same sketch as `new` draws, with also lines added.
 pub fn Sketch.with_also_lines(seed: u64, letters: [Str]) -> Sketch {
-  var rng = random.new(~seed), sketch = Sketch(seed, letters)
+  plain = Sketch(seed, letters)
+
+  // A few lines can multiply into millions of wordings, which are too many for the model to list.
+  limit = 4 * plain.count_wordings() + 500
+  var rng = random.new(~seed)
+  loop {
+    sketch = draw_also_lines(edit rng, plain, letters)
+    if sketch.count_wordings(limit) <= limit { return sketch }
+  }
+}
+
+// Stops counting once it's past the limit.
+fn Sketch.count_wordings(self, limit: Int = Int.max_value()) -> Int {
+  var count = 0
+  for rupees in 0..=max_rupees {
+    for paise in 0..=max_paise {
+      count += @phrases(:understood, rupees, paise).size
+      if count > limit { return count }
+    }
+  }
+
+  count
+}
+
+fn draw_also_lines(edit rng: Rng, take sketch: Sketch, letters: [Str]) -> Sketch {
   for key in every_key() {
     odds = if sketch.words.has(key) { 12 } else { 2 }
     for _ in 0..2 {
@@ -57,6 +92,19 @@ pub fn Sketch.with_also_lines(seed: u64, letters: [Str]) -> Sketch {
         sketch.also_words.push((key, draw_word(edit rng, letters, 4)))
       }
     }
+  }
+
+  for form, limit in form_limits {
+    for _ in 0..rng.below(3) {
+      low = rng.below(limit + 1)
+      high = min(low + rng.below(low + 2), limit)
+      sketch.also_lines.push((form, draw_line(edit rng, form, low, high)))
+    }
+  }
+
+  for _ in 0..rng.below(4) {
+    name: Text = pick(edit rng, ["rupees", "paise", "both"])
+    sketch.also_shapes.push((name, draw_amount(edit rng, name)))
   }
 
   sketch
@@ -135,12 +183,17 @@ fn draw_shape(edit rng: Rng, take needed: List<Part>) -> Shape {
 // The sketch as a grammar file.
 pub fn Sketch.source(self) -> Text {
   var text = "[amount]\n"
+  for (name, shape) in @also_shapes {
+    text.add("also {name} = {shape_source(shape, "rupees", "paise")}\n")
+  }
+
   for (name, shape) in [("rupees", @rupees), ("paise", @paise), ("both", @both)] {
     text.add("{name} = {shape_source(shape, "rupees", "paise")}\n")
   }
 
   for form, lines in @forms {
     text.add("[{form_names[form]}]\n")
+    for line in @also_lines_in(form) { text.add("also {line.source()}\n") }
     for line in lines { text.add("{line.source()}\n") }
   }
 
@@ -148,6 +201,10 @@ pub fn Sketch.source(self) -> Text {
   for (key, word) in @also_words { text.add("also {key} = {word}\n") }
   for key, word in @words { text.add("{key} = {word}\n") }
   text
+}
+
+fn Sketch.also_lines_in(self, form: Int) -> List<Line> {
+  @also_lines.filter(also => also.0 == form).map(also => also.1)
 }
 
 fn Line.source(self) -> Text {
@@ -176,7 +233,13 @@ pub type Usage = written | understood
 
 // There's at most one that's written, and none if a word or a rule is missing.
 pub fn Sketch.phrases(self, usage: Usage, rupees: Int, paise: Int) -> List<Text> {
-  @fill(usage, @shape_for(rupees, paise), rupees, paise)
+  var shapes: List<Shape> = [@shape_for(rupees, paise)]
+  wanted = if paise == 0 { "rupees" } else if rupees == 0 { "paise" } else { "both" }
+  for (name, shape) in @also_shapes {
+    if usage == :understood and name == wanted { shapes.push(shape) }
+  }
+
+  shapes.flat_map(shape => @fill(usage, shape, rupees, paise))
 }
 
 fn Sketch.shape_for(self, rupees: Int, paise: Int) -> Shape {
@@ -214,6 +277,10 @@ fn Sketch.say(self, usage: Usage, form: Int, number: Int) -> List<Text> {
 fn Sketch.lines_for(self, usage: Usage, form: Int, number: Int) -> List<Line> {
   var lines = @forms[form].filter(line => line.low <= number <= line.high)
   if usage == :written and lines.size > 1 { lines.retain(line => line.low == line.high) }
+  if usage == :understood {
+    lines.append(@also_lines_in(form).filter(line => line.low <= number <= line.high))
+  }
+
   lines
 }
 
