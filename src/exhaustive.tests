@@ -1,5 +1,6 @@
 // Compares the program with a model that lists every wording of every amount in a small grammar.
 import ./amount { Amount }
+import ./audit
 import ./boundaries
 import ./coverage
 import ./grammar { Grammar }
@@ -120,6 +121,23 @@ test "both hold with also lines" (seed: u64) {
   sketch = Sketch.with_also_lines(seed, plain_letters)
   check_reader(sketch)
   _ = check_release(sketch)
+}
+
+test "audit passes a line just when the model gives its words that amount alone" {
+  set_time_limit(120s)
+  sketch = Sketch.with_also_lines(u64(each(0..20)), plain_letters)
+  language = grammar_file.parse(sketch.source())
+  for phrase, amounts in meanings_in(sketch) {
+    for total in [amounts[0], amounts[0] + 1] {
+      finding = audit.examine(language, "{amount.figures(total)}\t{phrase}")
+      match amounts {
+        [only] if only == total => expect finding is none
+        [only] => expect finding == :differs(total, only)
+        else =>
+          expect finding is some(:ambiguous(a, b)) and a < b and amounts.has(a) and amounts.has(b)
+      }
+    }
+  }
 }
 
 test "also lines change no phrase and fill no gap, though they may have one withheld" (seed: u64) {

@@ -4,6 +4,7 @@ import cli
 import io
 import system
 import ./amount { figures }
+import ./audit
 import ./grammar { Grammar }
 import ./grammar_file
 import ./reader
@@ -16,6 +17,8 @@ type Command =
   | spell(grammar: cli.File, amounts: List<Text>)
   // print the amount that a phrase means
   | read(grammar: cli.File, phrase: Text)
+  // list the lines of standard input whose words don't match their figures
+  | audit(grammar: cli.File)
   // list a grammar's missing and ambiguous wording
   | check(grammar: cli.File)
   // show where the wording differs from the old C module's, at each grouping boundary and word
@@ -72,6 +75,7 @@ fn run(command: Command) -> Bool {
   match command {
     :spell(file, amounts) => spell_all(load(file), amounts)
     :read(file, phrase) => read_phrase(load(file), phrase)
+    :audit(file) => print_report(audit_input(load(file)))
     :check(file) => print_report(reports.check(load(file)))
     :compare(file) => print_report(reports.compare(load(file)))
   }
@@ -184,6 +188,21 @@ fn read_phrase(grammar: Grammar, phrase: Str) -> Bool {
   }
 
   reading is :exactly(_)
+}
+
+fn audit_input(grammar: Grammar) -> Report {
+  var input = io.stdin(), findings = List<Text>(), line_number = 0
+  loop {
+    next = input.read_line() catch e { fail Unusable { message: e.unquoted() } }
+    line = next else break
+    line_number += 1
+    if audit.examine(grammar, line.utf8_lossy()) is some(finding) {
+      findings.push("line {line_number}: {finding.description()}")
+    }
+  }
+
+  summary = "audited {line_number} lines: {findings.size} listed"
+  Report { findings, summary }
 }
 
 fn print_report(report: Report) -> Bool {

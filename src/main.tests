@@ -2,7 +2,7 @@
 import server/scenarios { CommandResult, run_command, write_file }
 import ./amount { Natural }
 import ./legacy { Legacy }
-import ./samples { english_text, english_text_with }
+import ./samples { english_text, english_text_with, without_also_lines }
 
 fn with_tool(scene: fn()) {
   scenarios.run(main, autostart: false, files: [("en", english_text)], scene)
@@ -201,5 +201,147 @@ test "a comment that touches a word is refused, and never printed" with scenario
       exit_code: 2,
       stderr: "rupee-words: draft:47: a comment needs a line of its own\n",
     }
+  })
+}
+
+// English with just these also lines, in [amount], [number] and [words].
+fn english_and_also(patterns: [Str], rules: [Str], words: [Str]) -> Text {
+  plain = without_also_lines(english_text)
+    .replace("\n[number]", as_also_lines(patterns) + "\n[number]")
+    .replace("\n[words]", as_also_lines(rules) + "\n[words]")
+  plain + as_also_lines(words)
+}
+
+fn as_also_lines(lines: [Str]) -> Text { lines.map(line => "\nalso {line}").join("") }
+
+const hundred_and = `100..999 by 100 = {count} hundred | {count} hundred and {rest}`
+
+fn merchants_english() -> Text {
+  english_and_also(
+    [`rupees = {rupees} rupees only`, `rupees = rupees {rupees}`, `paise = {paise} paise only`],
+    [hundred_and, `1,100..9,999 by 100 = {count} hundred | {count} hundred {rest}`],
+    ["lakh = Lac", "lakh = Lakhs", "rupees = Rs."],
+  )
+}
+
+test "audit prints only its summary if every line passes" with scenarios {
+  with_tool(() => {
+    write_file("shop", merchants_english())
+    input = """
+      1,00,000.00\tRupees One Lakh Only
+      200105\tRs. Two Lakhs One Hundred and Five\r
+      1550\tfifteen hundred fifty rupees only
+      0.5\tFifty Paise Only
+      100.05\tRupees One Hundred and Five Paise Only
+      3,00,000\tTHREE LAC\tRUPEES ONLY
+      """
+    expect run_command("audit shop", input: input)
+      == CommandResult { stdout: "audited 6 lines: 0 listed\n" }
+    expect run_command("audit shop") == CommandResult { stdout: "audited 0 lines: 0 listed\n" }
+  })
+}
+
+test "audit lists each other line in order, with the first finding that fits" with scenarios {
+  with_tool(() => {
+    write_file("shop", merchants_english())
+    input = """
+      1050\tRupees Fifteen Hundred Only
+      40\tRupees - Fourty Onlly
+      20\tRupees Twenty Only
+
+      5 Rupees Five Only
+      100,000\tRupees One Lak Only
+      25\tRupees Five-Twenty Only
+      7\t
+      5.001\tRupees Five Only
+
+      """
+    stdout = """
+      line 1: differs: figures 1,050.00, words 1,500.00
+      line 2: unknown word: "Fourty"
+      line 4: malformed
+      line 5: malformed
+      line 6: malformed
+      line 7: unreadable
+      line 8: unreadable
+      line 9: malformed
+      audited 9 lines: 8 listed
+
+      """
+    expect run_command("audit shop", input: input) == CommandResult { exit_code: 1, stdout }
+  })
+}
+
+test "audit lists a phrase with two meanings, even if one matches" with scenarios {
+  with_tool(() => {
+    no_and = `both = rupees {rupees} {paise} paise only`
+    write_file("shop", english_and_also([no_and], [hundred_and], []))
+    input = """
+      100.25\tRupees One Hundred and Twenty Five Paise Only
+      7\tRupees One Hundred and Twenty Five Paise Only
+      7.50\tRupees Seven Fifty Paise Only
+
+      """
+    stdout = """
+      line 1: ambiguous: 100.25 or 120.05
+      line 2: ambiguous: 100.25 or 120.05
+      audited 3 lines: 2 listed
+
+      """
+    expect run_command("audit shop", input: input) == CommandResult { exit_code: 1, stdout }
+  })
+}
+
+test "audit skips a byte-order mark, and goes on after a line that isn't UTF-8" with scenarios {
+  with_tool(() => {
+    input = concat(["\u{feff}1\tRupees One Only\n1\tOn\u{1b}", [0xff], "\n2\tRupees Two Only\n"])
+    expect run_command("audit en", input: input) == CommandResult {
+      exit_code: 1,
+      stdout: "line 2: unknown word: \"On\\x1b\u{fffd}\"\naudited 3 lines: 1 listed\n",
+    }
+  })
+}
+
+test "audit ends with 2 if an also line is malformed" with scenarios {
+  with_tool(() => {
+    write_file("shop", english_and_also([], [`100..999 by 100 = hundred | hundred {rest}`], []))
+    audited = run_command("audit shop", input: "100\tRupees Hundred Only\n")
+    expect audited.exit_code == 2 and audited.stdout == ""
+    expect audited.stderr.ends_with(": the pattern leaves out the count\n")
+  })
+}
+
+test "spell prints no also line, but reads back by them" with scenarios {
+  with_tool(() => {
+    write_file("shop", merchants_english() + "\nalso 90 = Nineteen\nalso 20 = TWENTY")
+    stdout = """
+      90.00\tRupees Ninety Only
+      20.00\tRupees Twenty Only
+      1,500.00\tRupees One Thousand Five Hundred Only
+      1,00,105.00\tRupees One Lakh One Hundred Five Only
+      0.50\tRupees Zero and Fifty Paise Only
+
+      """
+    expect run_command("spell shop 19 90 20 1500 100105 0.50") == CommandResult {
+      exit_code: 1,
+      stdout,
+      stderr: "rupee-words: 19.00 is withheld: its wording could also mean 90.00\n",
+    }
+  })
+}
+
+test "also lines fill no gap for spell, though read uses them" with scenarios {
+  with_tool(() => {
+    text = merchants_english().replace("\n1,000..", "\n//").replace("\nlakh = Lakh", "\nlakh =")
+    write_file("shop", text)
+    expect run_command("spell shop 100000 1500 105") == CommandResult {
+      exit_code: 1,
+      stdout: "105.00\tRupees One Hundred Five Only\n",
+      stderr: "rupee-words: 1,00,000.00 is withheld: the word for lakh is missing\n"
+        + "rupee-words: 1,500.00 is withheld: [number] has no rule for 1500\n",
+    }
+
+    expect run_command("read shop 'Rs. Two Lac Fifteen Hundred'")
+      == CommandResult { stdout: "2,01,500.00\n" }
   })
 }

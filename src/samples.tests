@@ -20,3 +20,7 @@ pub fn english_with(changes: [(Str, Str)]) -> Grammar {
 }
 
 pub fn english() -> Grammar { grammar_file.parse(english_text) }
+
+pub fn without_also_lines(text: Str) -> Text {
+  text.lines().filter(line => not line.starts_with("also ")).join("\n")
+}

@@ -14,10 +14,21 @@ test "$code" = 1
 test ! -s out
 grep -q 'the word for lakh is missing' err
 
+# Input that can't be read isn't a clean audit.
+code=0
+"$PROGRAM" audit "$grammars/english.grammar" < . > out 2> err || code=$?
+test "$code" = 2
+test ! -s out
+
 # Lost output is reported, even when an amount was refused too.
 if [ -e /dev/full ]; then
   code=0
   "$PROGRAM" spell no-lakh.grammar 100000 5 > /dev/full 2> err || code=$?
+  test "$code" = 2
+  grep -q "some output couldn't be written" err
+
+  code=0
+  echo 5 | "$PROGRAM" audit no-lakh.grammar > /dev/full 2> err || code=$?
   test "$code" = 2
   grep -q "some output couldn't be written" err
 
