@@ -4,6 +4,14 @@
 rupees = rupees {rupees} only
 paise = rupees {rupees} and {paise} paise only
 both = rupees {rupees} and {paise} paise only
+also rupees = {rupees:rupees} only
+also rupees = {rupees:rupees}
+also paise = {rupees:rupees} and {paise:paise} only
+also paise = {rupees:rupees} and {paise:paise}
+also paise = {paise:paise} only
+also paise = {paise:paise}
+also both = {rupees:rupees} and {paise:paise} only
+also both = {rupees:rupees} and {paise:paise}
 
 [number]
 0..19 = #
@@ -12,6 +20,12 @@ both = rupees {rupees} and {paise} paise only
 1,000..99,999 by 1,000 = {count} thousand | {count} thousand {rest}
 1,00,000..99,99,999 by 1,00,000 = {count} lakh | {count} lakh {rest}
 1,00,00,000.. by 1,00,00,000 = {count} crore | {count} crore {rest}
+also 100..999 by 100 = {count} hundred | {count} hundred and {rest}
+also 1,000..99,999 by 1,000 = {count} thousand | {count} thousand and {rest}
+also 1,00,000..99,99,999 by 1,00,000 = {count} lakh | {count} lakh and {rest}
+also 1,00,00,000.. by 1,00,00,000 = {count} crore | {count} crore and {rest}
+also 1,100..9,999 by 100 = {count} hundred | {count} hundred {rest}
+also 1,100..9,999 by 100 = {count} hundred | {count} hundred and {rest}
 
 [words]
 0 = Zero
@@ -50,3 +64,23 @@ rupees = Rupees
 paise = Paise
 and = and
 only = Only
+also lakh = Lac
+also lakh = Lacs
+also lakh = Lakhs
+also crore = Crores
+also rupees = Rupee
+also rupees = Rs
+also rupees = Rs.
+also rupees = INR
+also paise = Paisa
+also only = Only.
+
+// The also lines of [amount] use these two forms, to read a unit on either side of its number.
+
+[rupees]
+also 0.. = rupees {count:number}
+also 0.. = {count:number} rupees
+
+[paise]
+also 1..99 = {count:number} paise
+also 1..99 = paise {count:number}

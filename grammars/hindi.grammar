@@ -5,6 +5,9 @@
 rupees = {rupees:rupees} only
 paise = {paise:paise} only
 both = {rupees:rupees} and {paise:paise} only
+also rupees = {rupees:rupees}
+also paise = {paise:paise}
+also both = {rupees:rupees} and {paise:paise}
 
 [number]
 0..99 = #
@@ -132,3 +135,9 @@ crore = करोड़
 97 = सत्तानवे
 98 = अट्ठानवे
 99 = निन्यानवे
+also 5 = पांच
+also 6 = छः
+also thousand = हजार
+also crore = करोड
+also rupees = रुपए
+also only = केवल

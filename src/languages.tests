@@ -1,8 +1,12 @@
-// Tests of the grammars in grammars/, other than English.
+// Tests of the grammars in grammars/. What English prints is tested against the C module instead.
+import random { Rng }
 import ./amount { Amount, from_figures }
 import ./grammar_file
+import ./legacy { Legacy }
+import ./reader { read_back }
 import ./release { release }
 import ./reports
+import ./samples { english }
 import ./speakers { in_hindi, in_tamil }
 import ./writer
 
@@ -70,3 +74,100 @@ test "counting uses every word, so none can change unnoticed" {
     expect any total in amounts { writer.draft(grammar, total) fails }
   }
 }
+
+test "English reads the wording that merchants use" {
+  for (figures, phrase) in [
+    ("2,00,000", "Rupees Two Lakhs Only"),
+    ("105", "Rupees One Hundred and Five Only"),
+    ("100.05", "Rupees One Hundred and Five Paise"),
+    ("105.05", "INR One Hundred and Five and Paise Five Only."),
+    ("1,510", "Fifteen Hundred and Ten Rupees"),
+    ("1,100", "Rs Eleven Hundred"),
+    ("9,999", "Rs. Ninety Nine Hundred Ninety Nine"),
+    ("2,06,07,006", "Rupee Two Crores and Six Lacs and Seven Thousand and Six"),
+    ("1.01", "One Rupee and One Paisa"),
+    ("0.50", "Fifty Paise Only"),
+    ("0.50", "Paise Fifty"),
+    ("0.50", "Zero Rupees and Fifty Paise"),
+  ] {
+    expect read_back(english(), phrase) == :exactly(from_figures(figures))
+  }
+}
+
+test "English reads no more than that" {
+  for phrase in [
+    "Five",
+    "Five Only",
+    "Rupees Five.",
+    "Rupees Five Only..",
+    "Rs Five Rupees",
+    "Rupees Ten Hundred Ninety Nine",
+    "Rupees One Hundred Hundred",
+    "Rupees One Thousand Eleven Hundred",
+    "Rupees Twenty and Five",
+    "Rupees One Hundred and",
+    "Rupees Seven Fifty Paise",
+  ] {
+    expect read_back(english(), phrase) == :no_amount
+  }
+}
+
+fn one_of(edit rng: Rng, choices: [Str]) -> Text { choices[rng.below(choices.size)] }
+
+// Any of the ways to say a number in English.
+fn loose_number(edit rng: Rng, number: Int) -> Text {
+  if number < 100 {
+    return Legacy.fixed_wording(number * 100).trim_prefix("Rupees ").trim_suffix(" Only")
+  }
+
+  (unit, names) = match number {
+    100..=999 => (100, "Hundred")
+    1_100..=9_999 if rng.below(2) == 0 => (100, "Hundred")
+    1_000..=99_999 => (1_000, "Thousand")
+    100_000..=9_999_999 => (100_000, "Lakh Lakhs Lac Lacs")
+    else => (10_000_000, "Crore Crores")
+  }
+
+  count = loose_number(edit rng, number / unit)
+  group = "{count} {one_of(edit rng, names.words().list())}"
+  if number % unit == 0 { return group }
+  joint = one_of(edit rng, [" ", " and "])
+  group + joint + loose_number(edit rng, number % unit)
+}
+
+fn loose_money(edit rng: Rng, number: Int, names: [Str]) -> Text {
+  words = loose_number(edit rng, number)
+  name = one_of(edit rng, names)
+  if rng.below(2) == 0 { "{name} {words}" } else { "{words} {name}" }
+}
+
+test "English reads its other wordings in any combination" (seed: u64) {
+  language = english()
+  var rng = random.new(seed)
+  for digits in [0, 2, 3, 4, 6, 9, 16] {
+    rupees = rng.below(Int(10).pow(digits))
+    paise = if rng.below(3) == 0 { 0 } else { rng.below(100) }
+    var parts = List<Text>()
+    if rupees > 0 or paise == 0 or rng.below(2) == 0 {
+      parts.push(loose_money(edit rng, rupees, ["Rupees", "Rupee", "Rs", "Rs.", "INR"]))
+    }
+
+    if paise > 0 { parts.push(loose_money(edit rng, paise, ["Paise", "Paisa"])) }
+    phrase = parts.join(" and ") + one_of(edit rng, ["", " Only", " Only."])
+    expect read_back(language, phrase) == :exactly(rupees * 100 + paise)
+  }
+}
+
+test "Hindi reads its other wordings in any combination" {
+  total = from_figures(each("5,00,06,000.06", "6,00,05,000", "0.05"))
+  phrase = in_hindi(total / 100, total % 100)
+    .replace("पाँच", each("पाँच", "पांच"))
+    .replace("छह", each("छह", "छः"))
+    .replace("ज\u{93c}", each("ज\u{93c}", "ज"))
+    .replace("ड\u{93c}", each("ड\u{93c}", "ड"))
+    .replace("रुपये", each("रुपये", "रुपए"))
+    .replace("मात्र", each("मात्र", "केवल", ""))
+  expect read_back(grammar_file.parse(hindi), phrase) == :exactly(total)
+}
+
+expect read_back(grammar_file.parse(hindi), "पांच करोड छः हजार रुपए") == :exactly(5_000_600_000)

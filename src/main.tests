@@ -199,17 +199,16 @@ test "a comment that touches a word is refused, and never printed" with scenario
     write_file("draft", english_text_with([("lakh = Lakh", "lakh = Lakh// or Lac?")]))
     expect run_command("spell draft 100000") == CommandResult {
       exit_code: 2,
-      stderr: "rupee-words: draft:47: a comment needs a line of its own\n",
+      stderr: "rupee-words: draft:61: a comment needs a line of its own\n",
     }
   })
 }
 
 // English with just these also lines, in [amount], [number] and [words].
 fn english_and_also(patterns: [Str], rules: [Str], words: [Str]) -> Text {
-  plain = without_also_lines(english_text)
+  without_also_lines(english_text)
     .replace("\n[number]", as_also_lines(patterns) + "\n[number]")
-    .replace("\n[words]", as_also_lines(rules) + "\n[words]")
-  plain + as_also_lines(words)
+    .replace("\n[words]", as_also_lines(rules) + "\n[words]" + as_also_lines(words))
 }
 
 fn as_also_lines(lines: [Str]) -> Text { lines.map(line => "\nalso {line}").join("") }
@@ -313,7 +312,8 @@ test "audit ends with 2 if an also line is malformed" with scenarios {
 
 test "spell prints no also line, but reads back by them" with scenarios {
   with_tool(() => {
-    write_file("shop", merchants_english() + "\nalso 90 = Nineteen\nalso 20 = TWENTY")
+    added = "[words]\nalso 90 = Nineteen\nalso 20 = TWENTY"
+    write_file("shop", merchants_english().replace("[words]", added))
     stdout = """
       90.00\tRupees Ninety Only
       20.00\tRupees Twenty Only

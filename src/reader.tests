@@ -1,6 +1,6 @@
 import ./grammar_file
 import ./legacy { Legacy }
-import ./samples { english, english_with }
+import ./samples { english, english_text, english_with, without_also_lines }
 import ./writer
 
 test "the C module's wording of any amount reads back" (total: Amount) {
@@ -15,7 +15,6 @@ test "a phrase that breaks the rules is no amount" {
   for phrase in [
     "",
     "Rupees Only",
-    "Rupees One",
     "Rupees One Only Only",
     "Rupees One Million Only",
     "Rupees One Hundred Thousand Only",
@@ -25,6 +24,12 @@ test "a phrase that breaks the rules is no amount" {
   ] {
     expect read_back(english(), phrase) == :no_amount
   }
+}
+
+test "a word can be left out only if an also line says so" {
+  plain = grammar_file.parse(without_also_lines(english_text))
+  expect read_back(plain, "Rupees One") == :no_amount
+  expect read_back(english(), "Rupees One") == :exactly(100)
 }
 
 test "one paisa past the largest amount is no amount" {

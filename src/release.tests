@@ -9,7 +9,7 @@ test "a sound grammar releases every amount" (total: Amount) {
 }
 
 test "a missing word isn't filled in from the C module's English" {
-  language = english_with([("lakh = Lakh", "")])
+  language = english_with([("\nlakh = Lakh", "")])
   expect release(language, 10_000_000) fails :missing_word("lakh")
   expect release(language, 9_999_999).amount == 9_999_999
 }

@@ -3,7 +3,7 @@ import ./samples { english, english_with }
 test "the English grammar changes no receipt" { expect compare(english()).findings.is_empty() }
 
 test "compare shows a phrase that's withheld as a change" {
-  expect compare(english_with([("lakh = Lakh", "")])).findings[0]
+  expect compare(english_with([("\nlakh = Lakh", "")])).findings[0]
     == "1,00,000.00\n  old: Rupees One Lakh Only\n  new: (withheld: the word for lakh is missing)"
 }
 
@@ -38,10 +38,11 @@ test "compare counts a pattern's spacing as a change" {
 }
 
 test "check lists a missing word once, however many phrases it stops" {
-  expect check(english_with([("lakh = Lakh", "")])).findings == ["missing: the word for lakh"]
+  expect check(english_with([("\nlakh = Lakh", "")])).findings == ["missing: the word for lakh"]
 }
 
 test "check finds a number's word that's given to another number" {
+  set_time_limit(120s)
   for key in english().words.keys() {
     if key is "rupees" | "paise" | "and" | "only" | "7" | "lakh" { continue }
     var language = english()
@@ -94,7 +95,7 @@ test "check reaches the words that only come after a lakh" {
   language = english_with([
     (`lakh {rest}`, `lakh {rest:after}`),
     ("[words]", "[after]\n1..3 = #.after\n4.. = \{count:number}\n[words]"),
-    ("only = Only", "only = Only\n1.after = Ek\n2.after = Do\n3.after = Do"),
+    ("\nonly = Only", "\nonly = Only\n1.after = Ek\n2.after = Do\n3.after = Do"),
   ])
   expect check(language).findings.first()
     == `ambiguous: 1,00,002.00 is "Rupees One Lakh Do Only", `

@@ -22,7 +22,7 @@ test "the grammar chooses the order" {
 }
 
 test "a missing word or rule stops only the phrases that need it" {
-  language = english_with([("lakh = Lakh", ""), ("0..19", "0..18")])
+  language = english_with([("\nlakh = Lakh", ""), ("0..19", "0..18")])
   expect draft(language, 10_000_000) fails MissingWord { key: "lakh" }
   expect draft(language, 11_900) fails MissingRule { form: "number", number: 19 }
   expect draft(language, 1_000_000_000) == "Rupees One Crore Only"

@@ -1,5 +1,6 @@
 #!/bin/sh
-# Each grammar gives thousands of amounts, up to the largest, as many different phrases.
+# Each grammar gives thousands of amounts, up to the largest, as many different phrases, which
+# all pass its audit.
 set -eu
 export LC_ALL=C
 largest=92,23,37,20,36,85,47,758.07
@@ -9,4 +10,5 @@ for grammar in "$(dirname "$0")"/../grammars/*.grammar; do
   "$PROGRAM" spell "$grammar" < amounts > out
   test "$(cut -f 2 out | sort -u | wc -l)" = "$(wc -l < amounts)"
   test "$("$PROGRAM" read "$grammar" "$(tail -n 1 out | cut -f 2)")" = "$largest"
+  test "$("$PROGRAM" audit "$grammar" < out)" = "audited $(grep -c '' amounts) lines: 0 listed"
 done
