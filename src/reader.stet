@@ -184,7 +184,7 @@ fn Search.match_form(self, edit memo: Memo, form: Form, wanted: Span, start: Pla
     invariant every done in form.all_rules()[..at] { @covers_rule(matches, done, wanted, start) }
 
     rule = form.rule_at(at)
-    blocks = rule.blocks(wanted)
+    blocks = @blocks_to_try(edit memo, rule, wanted, start)
     for block_at, block in blocks {
       invariant @is_right(memo)
         and is_distinct(matches)
@@ -196,6 +196,38 @@ fn Search.match_form(self, edit memo: Memo, form: Form, wanted: Span, start: Pla
   }
 
   matches
+}
+
+// Leaves out the blocks whose pattern can't begin here. Most can't, and it's several times quicker
+// to find that out for all of a rule's counts at once than for each block's.
+fn Search.blocks_to_try(
+  self,
+  edit memo: Memo,
+  rule: Rule,
+  wanted: Span,
+  start: Place,
+) -> List<Block> {
+  if rule.unit == 1 { return rule.blocks(wanted) }  // There's at most one.
+
+  numbers = rule.numbers.overlap(wanted) else return []
+  counts = Span { low: numbers.low / rule.unit, high: numbers.high / rule.unit }
+  may_be_whole = @may_begin(edit memo, rule.without_rest, counts, start)
+  may_have_rest = @may_begin(edit memo, rule.with_rest, counts, start)
+  if not may_be_whole and not may_have_rest { return [] }
+  rule.blocks(wanted)
+    .filter(block => if block.rests.low == 0 { may_be_whole } else { may_have_rest })
+}
+
+// Whether the pieces before the pattern's rest fit, for any of the counts.
+fn Search.may_begin(self, edit memo: Memo, pattern: [Piece], counts: Span, start: Place) -> Bool {
+  var matches: List<Match> = [Match { end: start, value: 0 }]
+  for piece in pattern {
+    if piece.role() == :rest { break }
+    @advance(edit memo, edit matches, piece, counts, weight: 1)
+    if matches.is_empty() { return false }
+  }
+
+  true
 }
 
 fn Search.match_block(

@@ -29,7 +29,7 @@ pub type Place =
 
 // Where this word ends, if it's next in the letters. The reader's claims ask this of every Place,
 // so it gives none, and doesn't panic, for one that's past the end or inside a character.
-pub fn Word.end_in(self, letters: Str, start: Place) -> Place? {
+pub inline fn Word.end_in(self, letters: Str, start: Place) -> Place? {
   unread = match start {
     :at(offset) => try letters.bytes.slice(offset, letters.size)
     :left_over(text) => text.bytes
