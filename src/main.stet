@@ -177,7 +177,11 @@ fn spell(grammar: Grammar, text: Str) -> Bool {
 }
 
 // The figures come first, so that a withheld line can't shift phrases onto the wrong amounts.
-fn receipt_line(released: Released) -> Text { "{figures(released.amount)}\t{released.phrase}" }
+fn receipt_line(released: Released) -> Text {
+  claim audit.passes(released.grammar, result)
+
+  "{figures(released.amount)}\t{released.phrase}"
+}
 
 fn read_phrase(grammar: Grammar, phrase: Str) -> Bool {
   reading = reader.read_back(grammar, phrase)
@@ -191,6 +195,23 @@ fn read_phrase(grammar: Grammar, phrase: Str) -> Bool {
 }
 
 fn audit_input(grammar: Grammar) -> Report {
+  // Each line is examined once, in order and by this grammar.
+  claim before audit.examine(used, text) {
+    identical(used, grammar)
+      and last io.Reader.read_line returned some(line)
+      and text == line.utf8_lossy()
+      and io.Reader.read_line.calls.size == audit.examine.calls.size + 1
+  }
+
+  // None is left out, and the report is clean just when they all pass.
+  claim if succeeds {
+    last io.Reader.read_line returned none
+      and io.Reader.read_line.calls.size == audit.examine.calls.size + 1
+      and result.findings.is_empty() == (not audit.examine returned some(_))
+  }
+
+  claim if fails { io.Reader.read_line failed _ }
+
   var input = io.stdin(), findings = List<Text>(), line_number = 0
   loop {
     next = input.read_line() catch e { fail Unusable { message: e.unquoted() } }

@@ -207,6 +207,12 @@ fn Search.blocks_to_try(
   wanted: Span,
   start: Place,
 ) -> List<Block> {
+  proved require @is_right(memo)
+  claim @is_right(memo) and @hold_every_match(result, rule, wanted, start)
+  claim every block in result {
+    block.is_part_of(rule.numbers, rule.unit) and block.is_part_of(wanted, rule.unit)
+  }
+
   if rule.unit == 1 { return rule.blocks(wanted) }  // There's at most one.
 
   numbers = rule.numbers.overlap(wanted) else return []
@@ -220,11 +226,21 @@ fn Search.blocks_to_try(
 
 // Whether the pieces before the pattern's rest fit, for any of the counts.
 fn Search.may_begin(self, edit memo: Memo, pattern: [Piece], counts: Span, start: Place) -> Bool {
+  proved require @is_right(memo)
+  claim @is_right(memo) and (result or @has_every_end([], pattern, counts, start))
+
   var matches: List<Match> = [Match { end: start, value: 0 }]
-  for piece in pattern {
+  for at, piece in pattern {
+    invariant @is_right(memo) and @has_every_end(matches, pattern[..at], counts, start)
+
     if piece.role() == :rest { break }
+    spec earlier = matches
     @advance(edit memo, edit matches, piece, counts, weight: 1)
-    if matches.is_empty() { return false }
+    proof ends_carry_on(self, earlier, matches, pattern, at, counts, start)
+    if matches.is_empty() {
+      proof dead_end(self, pattern, at + 1, counts, start)
+      return false
+    }
   }
 
   true
@@ -317,6 +333,11 @@ fn Search.match_piece(
 }
 
 fn Search.match_word(self, key: Str, start: Place) -> List<Match> {
+  claim every found in result { found.value == 0 and @key_fits(key, start, found.end) }
+  claim every end: Place {
+    if @key_fits(key, start, end) { has_match(result, end, 0) }
+  }
+
   var matches = List<Match>()
   if @grammar.words.get(key)?.end_in(@letters, start) is some(end) {
     matches.push(Match { end, value: 0 })

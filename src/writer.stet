@@ -31,6 +31,24 @@ spec fn phrase_for(grammar: Grammar, amount: Amount, parts: Split) -> [u8]? {
   wording(grammar, rule.pattern_for(parts.paise), parts.rupees, parts.paise)
 }
 
+pub spec fn have_same_ordinary_lines(a: Grammar, b: Grammar) -> Bool {
+  identical(a.words, b.words)
+    and a.amounts.rules == b.amounts.rules
+    and a.forms.size == b.forms.size
+    and every id in 0..a.forms.size { a.forms[id].rules == b.forms[id].rules }
+}
+
+// An also line never changes a phrase, or supplies one that's missing.
+pub proof fn also_lines_are_unwritten(a: Grammar, b: Grammar, amount: Amount, parts: Split) {
+  require have_same_ordinary_lines(a, b)
+
+  claim phrase_for(a, amount, parts) == phrase_for(b, amount, parts)
+
+  if a.amounts.rule_for(amount) is some(rule) {
+    same_wording(a, b, rule.pattern_for(parts.paise), parts.rupees, parts.paise)
+  }
+}
+
 // The result hasn't been read back, so it isn't fit for a receipt yet.
 pub fn draft(grammar: Grammar, amount: Amount) -> Text uses Legacy.split {
   claim Legacy.split.calls.size == 1 and Legacy.split(amount) returned _
@@ -105,4 +123,21 @@ proof fn gap_stops_the_rest(
   }
 
   if size < pattern.size { gap_stops_the_rest(grammar, pattern, size + 1, count, rest) }
+}
+
+proof fn same_wording(a: Grammar, b: Grammar, pattern: [Piece], count: Natural, rest: Natural) {
+  require have_same_ordinary_lines(a, b)
+  decreases (max(count, rest), patterns.level(pattern), pattern.size)
+
+  claim wording(a, pattern, count, rest) == wording(b, pattern, count, rest)
+
+  piece = pattern.last() else return
+  same_wording(a, b, pattern[..pattern.size - 1], count, rest)
+  if piece is :slot(role, form) {
+    number = if role == :count { count } else { rest }
+    if a.forms.get(form)?.rule_for(number) is some(rule) {
+      inner = rule.pattern_for(number % rule.unit)
+      same_wording(a, b, inner, number / rule.unit, number % rule.unit)
+    }
+  }
 }

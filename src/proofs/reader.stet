@@ -454,3 +454,81 @@ proof fn last_step(search: Search, matches: [Match], rule: Rule, block: Block, s
     search.is_block_match(rule, block, start, found.end, found.value)
   }
 }
+
+// Whether the blocks have each of the wanted numbers that the rule can match.
+spec fn Search.hold_every_match(
+  self,
+  blocks: [Block],
+  rule: Rule,
+  wanted: Span,
+  start: Place,
+) -> Bool {
+  every end: Place {
+    every value: Natural {
+      if wanted.has(value) and rule.numbers.has(value) and @rule_fits(rule, value, start, end) {
+        any block in blocks { is_in_block(block, value / rule.unit, value % rule.unit) }
+      }
+    }
+  }
+}
+
+// Whether some match ends wherever the pattern can. With no matches, it says that nothing fits.
+spec fn Search.has_every_end(
+  self,
+  matches: [Match],
+  pattern: [Piece],
+  counts: Span,
+  start: Place,
+) -> Bool {
+  every count: Natural {
+    every rest: Natural {
+      every end: Place {
+        if counts.has(count) and @fits(pattern, count, rest, start, end) {
+          any found in matches { found.end == end }
+        }
+      }
+    }
+  }
+}
+
+proof fn ends_carry_on(
+  search: Search,
+  earlier: [Match],
+  later: [Match],
+  pattern: [Piece],
+  at: Int,
+  counts: Span,
+  start: Place,
+) {
+  require 0 <= at < pattern.size, pattern[at].role() != :rest
+  require search.has_every_end(earlier, pattern[..at], counts, start)
+  require every before in earlier { search.carries_on(later, before, pattern[at], counts, 1) }
+
+  claim search.has_every_end(later, pattern[..at + 1], counts, start)
+
+  prove every count: Natural {
+    every rest: Natural {
+      every middle: Place {
+        every end: Place {
+          number = number_in(pattern[at], count, rest)
+          if counts.has(count)
+              and search.fits(pattern[..at], count, rest, start, middle)
+              and search.piece_fits(pattern[at], number, middle, end) {
+            search.is_piece_match(pattern[at], counts, middle, end, number)
+              and any found in later { found.end == end }
+          }
+        }
+      }
+    }
+  }
+}
+
+// If a pattern's first pieces don't fit, nor does the whole of it.
+proof fn dead_end(search: Search, pattern: [Piece], size: Int, counts: Span, start: Place) {
+  require 0 <= size <= pattern.size, search.has_every_end([], pattern[..size], counts, start)
+  decreases pattern.size - size
+
+  claim search.has_every_end([], pattern, counts, start)
+
+  if size < pattern.size { dead_end(search, pattern, size + 1, counts, start) }
+}
