@@ -178,6 +178,7 @@ fn Search.match_form(self, edit memo: Memo, form: Form, wanted: Span, start: Pla
 
   var matches = List<Match>()
   for at in 0..form.rules.size + form.also_rules.size {
+    // Each match is a meaning, and the matches cover all that the rules so far can mean.
     invariant @is_right(memo)
       and is_distinct(matches)
       and @are_meanings(matches, form, wanted, start)
@@ -231,6 +232,7 @@ fn Search.may_begin(self, edit memo: Memo, pattern: [Piece], counts: Span, start
 
   var matches: List<Match> = [Match { end: start, value: 0 }]
   for at, piece in pattern {
+    // Only the ends matter here, and not the values.
     invariant @is_right(memo) and @has_every_end(matches, pattern[..at], counts, start)
 
     if piece.role() == :rest { break }

@@ -505,22 +505,6 @@ proof fn ends_carry_on(
   require every before in earlier { search.carries_on(later, before, pattern[at], counts, 1) }
 
   claim search.has_every_end(later, pattern[..at + 1], counts, start)
-
-  prove every count: Natural {
-    every rest: Natural {
-      every middle: Place {
-        every end: Place {
-          number = number_in(pattern[at], count, rest)
-          if counts.has(count)
-              and search.fits(pattern[..at], count, rest, start, middle)
-              and search.piece_fits(pattern[at], number, middle, end) {
-            search.is_piece_match(pattern[at], counts, middle, end, number)
-              and any found in later { found.end == end }
-          }
-        }
-      }
-    }
-  }
 }
 
 // If a pattern's first pieces don't fit, nor does the whole of it.
