@@ -162,6 +162,7 @@ test "compare lists a mistyped word that's only used for lakhs" with scenarios {
 }
 
 test "check lists one word for two numbers, however far into a rule they are" with scenarios {
+  set_time_limit(120s)
   with_tool(() => {
     var added = "[words]"
     for number in 100..=999 { added.add("\n{number} = {in_english(number)}") }

@@ -6,8 +6,9 @@ grammar=$(dirname "$0")/../grammars/english.grammar
 seq 1001 997 99700004 | sed 's/[13579]$/&.37/' | "$PROGRAM" spell "$grammar" > printed
 sed 's/Rupees/Rs./; s/Lakh/Lacs/; s/ Only//; 50000s/Rs/Rp/; 100000s/^/x/' printed > receipts
 
+# The program that scripts get is several times slower than the one from `stet build`.
 code=0
-timeout 60 "$PROGRAM" audit "$grammar" < receipts > out || code=$?
+timeout 120 "$PROGRAM" audit "$grammar" < receipts > out || code=$?
 test "$code" = 1
 diff - out <<END
 line 50000: unknown word: "Rp."
