@@ -1,10 +1,11 @@
 # Notes
 
 ## Open questions
-- Should `audit` know the halves of a spelling that has a space in it? By the ticket's words it doesn't: with `dozen = A Dozen`, a line that doesn't read is listed as `unknown word: "A"`. A line that reads still passes.
+- Should Tamil read a phrase without its word for rupees or only, and Hindi without its word for rupees? The ticket wants `--omit` in any language, but leaves those grammars unchanged. Such phrases don't read back, so by rules 1 and 8 they're withheld. A few `also` lines would release them.
+- Is it right that an `also` line can let a shortened phrase through? The ticket's own example reads back only by one. So rules 9 and 10 are taken to be about the usual phrase, which is the one without `--omit`.
 
 ## Rules that must always hold
-1. A phrase that's released reads back as exactly my amount, to the paisa, and as no other.
+1. A phrase that's released reads back as exactly my amount, to the paisa, and as no other. That goes for one that `--omit` has shortened, too.
 2. If my language lacks a word that a phrase needs, I get no phrase. The gap is never skipped, or filled from another language.
 3. Two different amounts never get the same released wording in one language.
 4. The amount that's spelled is the one that I typed. It's never rounded or guessed at.
@@ -12,8 +13,10 @@
 6. If I misspell, blank or delete any one ordinary word of the English grammar, `compare` lists a change.
 7. Every word that any receipt can carry is in at least one amount that `check` tries, and in one that `compare` tries.
 8. `audit` passes a line exactly when its words can mean its figures and no other amount. So whatever `spell` prints passes, by the same grammar.
-9. An `also` line never changes or supplies a printed phrase. At most it has one withheld.
-10. The supplied grammars spell every amount exactly as they would without their `also` lines.
+9. An `also` line never changes or supplies a printed phrase. At most it has one withheld, or lets one that `--omit` has shortened read back.
+10. Without `--omit`, the supplied grammars spell every amount exactly as they would without their `also` lines.
+11. Without `--omit`, `spell` prints the usual phrase, with every word and space that the grammar gives it.
+12. A phrase that's printed with `--omit` is the usual one less those words. No other word is added, changed or moved.
 
 ## Other rules
 - One language is one grammar file. Two files, or two versions of one file, aren't checked against each other.
@@ -42,3 +45,6 @@
 - In an unknown word, control characters and marks that change the direction of text are escaped byte by byte, as in `\x1b`, as they are on standard error. Quotes and backslashes are left as typed, and a byte that isn't UTF-8 shows as U+FFFD.
 - `audit`'s summary has one form, even in `audited 1 lines: 0 listed`. If its grammar or its input can't be read, it prints no findings and no summary.
 - In English, a full stop is read only after "Only" or "Rs", and rupees and paise always have "and" between them.
+- An amount that's withheld without `--omit` is withheld with it, for the same reason, since the stationery puts the words back.
+- `--omit` takes only the keys of ordinary words, exactly as they're written. A key whose word is blank, or has only `also` spellings, is a mistake. Every mistaken key is named. If `--omit` is repeated, its keys add up.
+- Leaving out a word never adds a space, or changes one elsewhere. So words that were both joined to it by `+` are joined to each other, and a space before it stays even if a comma follows it.
