@@ -76,10 +76,12 @@ also paise = Paisa
 also only = Only.
 
 // The also lines of [amount] use these two forms, to read a unit on either side of its number.
+// The word for rupees may also be left out, as it is on a cheque that has it printed.
 
 [rupees]
 also 0.. = rupees {count:number}
 also 0.. = {count:number} rupees
+also 0.. = {count:number}
 
 [paise]
 also 1..99 = {count:number} paise

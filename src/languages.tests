@@ -89,6 +89,11 @@ test "English reads the wording that merchants use" {
     ("0.50", "Fifty Paise Only"),
     ("0.50", "Paise Fifty"),
     ("0.50", "Zero Rupees and Fifty Paise"),
+    ("5", "Five"),
+    ("5", "Five Only"),
+    ("1,500", "Fifteen Hundred Only"),
+    ("7.50", "Seven and Fifty Paise"),
+    ("100.05", "One Hundred and Five Paise"),
   ] {
     expect read_back(english(), phrase) == :exactly(from_figures(figures))
   }
@@ -96,8 +101,11 @@ test "English reads the wording that merchants use" {
 
 test "English reads no more than that" {
   for phrase in [
-    "Five",
-    "Five Only",
+    "Only",
+    "Five.",
+    "Seven and Fifty",
+    "Seven Fifty Paise",
+    "and Fifty Paise",
     "Rupees Five.",
     "Rupees Five Only..",
     "Rs Five Rupees",
@@ -149,7 +157,7 @@ test "English reads its other wordings in any combination" (seed: u64) {
     paise = if rng.below(3) == 0 { 0 } else { rng.below(100) }
     var parts = List<Text>()
     if rupees > 0 or paise == 0 or rng.below(2) == 0 {
-      parts.push(loose_money(edit rng, rupees, ["Rupees", "Rupee", "Rs", "Rs.", "INR"]))
+      parts.push(loose_money(edit rng, rupees, ["Rupees", "Rupee", "Rs", "Rs.", "INR", ""]))
     }
 
     if paise > 0 { parts.push(loose_money(edit rng, paise, ["Paise", "Paisa"])) }
