@@ -1,0 +1,36 @@
+// Leaves out the words that a cheque or a receipt book already has printed on it.
+import ./vocabulary { Token }
+
+fn is_space(token: Token) -> Bool { token is :separator(" ") }
+
+fn is_omitted(token: Token, keys: [Text]) -> Bool { token is :key(key) and keys.has(key) }
+
+// The spaces around words that are left out become one, or none at either end of the phrase.
+pub fn leave_out(tokens: [Token], keys: [Text]) -> List<Token> uses nothing {
+  // Apart from spaces, just those words go. No word, dash or comma is added, changed or moved.
+  claim result.filter(token => not is_space(token))
+    == tokens.filter(token => not is_space(token) and not is_omitted(token, keys))
+
+  // A phrase that has none of them keeps even its spaces.
+  claim if not tokens.any(token => is_omitted(token, keys)) { result == tokens }
+
+  var kept = List<Token>(), is_in_gap = false, gap_has_space = false
+  for token in tokens {
+    if is_omitted(token, keys) {
+      is_in_gap = true
+      while kept.last() is some(last) and is_space(last) {
+        _ = kept.pop()
+        gap_has_space = true
+      }
+    } else if is_in_gap and is_space(token) {
+      gap_has_space = true
+    } else {
+      if gap_has_space and not kept.is_empty() { kept.push(:separator(" ")) }
+      kept.push(token)
+      is_in_gap = false
+      gap_has_space = false
+    }
+  }
+
+  kept
+}
