@@ -123,6 +123,36 @@ test "both hold with also lines" (seed: u64) {
   _ = check_release(sketch)
 }
 
+test "a shortened phrase is released just when it and the usual one mean the amount alone" {
+  set_time_limit(120s)
+  var released = 0, withheld = 0
+  for seed in 0..300 {
+    sketch = Sketch.with_also_lines(u64(seed), plain_letters)
+    language = grammar_file.parse(sketch.source())
+    meanings = meanings_in(sketch)
+    keys = language.words.keys().first_items(1 + seed % 6)
+    silent = sketch.with_silent_words(keys)
+    for total in every_amount() {
+      [usual] = sketch.phrases(:written, total / 100, total % 100) else {
+        expect release(language, total, keys) fails :missing_word(_) | :missing_rule(_, _)
+        continue
+      }
+
+      shortened = silent.phrases(:written, total / 100, total % 100)[0]
+      if [usual, shortened].all(phrase => meanings.get(bare(phrase)) == [total]) {
+        expect release(language, total, keys).phrase.replace(" ", "") == shortened.replace(" ", "")
+        released += Int(shortened != usual)
+      } else {
+        expect release(language, total, keys) fails :ambiguous(_) | :misread(_) | :unreadable
+        withheld += Int(meanings.get(bare(usual)) == [total])
+      }
+    }
+  }
+
+  // These count just the phrases to which leaving out made a difference.
+  expect released >= 100 and withheld >= 100
+}
+
 test "audit passes a line just when the model gives its words that amount alone" {
   set_time_limit(120s)
   sketch = Sketch.with_also_lines(u64(each(0..20)), plain_letters)

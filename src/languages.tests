@@ -4,7 +4,7 @@ import ./amount { Amount, from_figures }
 import ./grammar_file
 import ./legacy { Legacy }
 import ./reader { read_back }
-import ./release { release }
+import ./release { Withheld, release }
 import ./reports
 import ./samples { english }
 import ./speakers { in_hindi, in_tamil }
@@ -13,9 +13,9 @@ import ./writer
 const hindi: Str = embed "../grammars/hindi.grammar"
 const tamil: Str = embed "../grammars/tamil.grammar"
 
-fn spelled(language: Str, figures: Str) -> Text {
+fn spelled(language: Str, figures: Str, omitted: [Text] = []) -> Text {
   grammar = grammar_file.parse(language)
-  release(grammar, from_figures(figures)).phrase
+  release(grammar, from_figures(figures), omitted).phrase
 }
 
 test "Hindi has irregular numbers, and singulars" {
@@ -32,6 +32,15 @@ test "Tamil changes endings, and joins words" {
   expect spelled(tamil, "2,000") == "ரூபாய் இரண்டாயிரம் மட்டும்"
   expect spelled(tamil, "21,250") == "ரூபாய் இருபத்து ஓராயிரத்து இருநூற்று ஐம்பது மட்டும்"
   expect spelled(tamil, "1,01,00,001") == "ரூபாய் ஒரு கோடியே ஒரு இலட்சத்து ஒன்று மட்டும்"
+}
+
+test "Hindi and Tamil leave out only the words that they can read a phrase without" {
+  expect spelled(hindi, "1.49", ["only"]) == "एक रुपया और उनचास पैसे"
+  expect spelled(hindi, "500", ["rupees"]) fails Withheld.unreadable
+  expect spelled(tamil, "2,000", [each("rupees", "only")]) fails Withheld.unreadable
+
+  wider = tamil.replace("[amount]", "[amount]\nalso rupees = \{rupees}")
+  expect spelled(wider, "2,000", ["rupees", "only"]) == "இரண்டாயிரம்"
 }
 
 test "each grammar passes its check" {

@@ -96,7 +96,7 @@ test "reading agrees with wording every amount and comparing them" (
   for rupees in 0..=49 {
     for paise in 0..=2 {
       total = rupees * 100 + paise
-      phrase = writer.draft(language, total).replace(" ", "")
+      phrase = writer.draft(language, total).usual.replace(" ", "")
       amounts_by_phrase.get_or_insert(phrase, []).push(total)
     }
   }

@@ -22,34 +22,50 @@ pub type Withheld =
   | misread(Amount)
   | unreadable
 
-pub fn release(grammar: Grammar, amount: Amount) -> Released {
+// The phrase leaves out the words whose keys are in `omitted`.
+pub fn release(grammar: Grammar, amount: Amount, omitted: [Text] = []) -> Released {
+  from grammar
   claim if succeeds {
     result.amount == amount and identical(result.grammar, grammar)
   }
 
   // The phrase is the one that this grammar wrote. There's no second try in another language.
-  claim before writer.draft(used, total) { identical(used, grammar) and total == amount }
+  claim before writer.draft(used, total, keys) {
+    identical(used, grammar) and total == amount and keys == omitted
+  }
+
   claim writer.draft.calls.size == 1
   claim if succeeds {
-    any writer.draft(_, _) returned written { written == result.phrase }
+    any writer.draft(_, _, _) returned written { written.shortened == result.phrase }
   }
 
-  // A phrase that's complete and reads back is never withheld.
-  claim every writer.draft(_, _) returned written {
-    if read_back(grammar, written) == :exactly(amount) { succeeds }
+  // A phrase that's complete is released just when it reads back, with and without those words.
+  claim every writer.draft(_, _, _) returned written {
+    succeeds
+      == (read_back(grammar, written.usual) == :exactly(amount)
+        and read_back(grammar, written.shortened) == :exactly(amount))
   }
 
-  claim every writer.draft(_, _) returned written {
-    if means_only(grammar, letters_of(written), amount) { succeeds }
+  claim every writer.draft(_, _, _) returned written {
+    succeeds
+      == (means_only(grammar, letters_of(written.usual), amount)
+        and means_only(grammar, letters_of(written.shortened), amount))
   }
 
-  phrase = writer.draft(grammar, amount) catch e {
+  draft = writer.draft(grammar, amount, omitted) catch e {
     fail match e {
       vocabulary.MissingWord(word) => Withheld.missing_word(word.key)
       writer.MissingRule(rule) => Withheld.missing_rule(rule.form, rule.number)
     }
   }
 
+  // The stationery puts the words back, so the usual phrase has to be right too.
+  usual = release_phrase(grammar, amount, draft.usual)
+  if draft.shortened == draft.usual { return usual }
+  release_phrase(grammar, amount, draft.shortened)
+}
+
+fn release_phrase(grammar: Grammar, amount: Amount, take phrase: Text) -> Released {
   match read_back(grammar, phrase) {
     :exactly(found) if found == amount => Released { grammar, amount, phrase }
     :exactly(found) => fail Withheld.misread(found)

@@ -124,3 +124,33 @@ test "a typo in a grammar is refused, or else causes no panic and no shared word
     }
   }
 }
+
+test "English releases any amount without its words for rupees and only" (total: Amount) {
+  language = english()
+  usual = Legacy.fixed_wording(total)
+  expect release(language, total, ["rupees"]).phrase == usual.trim_prefix("Rupees ")
+  expect release(language, total, ["only"]).phrase == usual.trim_suffix(" Only")
+  expect release(language, total, ["only", "rupees"]).phrase
+    == usual.trim_prefix("Rupees ").trim_suffix(" Only")
+}
+
+test "a shortened phrase is withheld unless it still means its amount alone" {
+  language = english()
+  expect release(language, 10_000_000, ["lakh"]) fails :misread(100)
+  expect release(language, 10_005, ["paise"]) fails :misread(10_500)
+  expect release(language, 750, ["and"]) fails :unreadable
+  expect release(language, 500, ["rupees", "5", "only"]) fails :unreadable
+
+  bare_paise = english_with([("[number]", "also paise = \{paise} only\n[number]")])
+  expect release(bare_paise, 500).phrase == "Rupees Five Only"
+  expect release(bare_paise, 500, ["rupees"]) fails :ambiguous(5)
+}
+
+test "leaving a word out doesn't release an amount that's usually withheld" {
+  expect release(english_with([("\nonly = Only", "")]), 500, ["only"]) fails :missing_word("only")
+
+  // The receipt would say "Rupees Five Hundred".
+  language = english_with([("\nonly = Only", "\nonly = Hundred")])
+  expect read_back(language, "Rupees Five") == :exactly(500)
+  expect release(language, 500, ["only"]) fails :ambiguous(50_000)
+}

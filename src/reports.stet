@@ -43,9 +43,9 @@ pub fn check(grammar: Grammar) -> Report {
       }
 
       // Amounts that share a phrase are one finding.
-      phrase = writer.draft(grammar, total) catch _ { panic("this phrase was just written") }
-      if listed.add(vocabulary.letters_of(phrase)) {
-        unclear.push("{label}: {figures(total)} is \"{phrase}\", but {e.reason()}")
+      draft = writer.draft(grammar, total) catch _ { panic("this phrase was just written") }
+      if listed.add(vocabulary.letters_of(draft.usual)) {
+        unclear.push("{label}: {figures(total)} is \"{draft.usual}\", but {e.reason()}")
       }
     }
   }

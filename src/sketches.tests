@@ -71,6 +71,12 @@ pub fn Sketch.with_also_lines(seed: u64, letters: [Str]) -> Sketch {
   }
 }
 
+// The same sketch, with nothing written for these keys. It can't be made into a grammar file.
+pub fn Sketch.with_silent_words(take self, keys: [Text]) -> Sketch {
+  for key in keys { @words[key] = "" }
+  self
+}
+
 // Stops counting once it's past the limit.
 fn Sketch.count_wordings(self, limit: Int = Int.max_value()) -> Int {
   var count = 0

@@ -2,10 +2,16 @@
 import ./amount { Amount, Natural }
 import ./grammar { Form, Grammar, Rule }
 import ./legacy { Legacy, Split }
+import ./omission
 import ./patterns { Piece }
 import ./vocabulary { Token, spelling }
 
 pub data MissingRule { form: Text, number: Natural }
+
+pub data Draft {
+  usual: Text,
+  shortened: Text,  // the usual phrase, less any words that were to be left out
+}
 
 // What a pattern says for this count and rest, or none if it needs a word or a rule that's missing.
 spec fn wording(grammar: Grammar, pattern: [Piece], count: Natural, rest: Natural) -> [u8]? {
@@ -50,13 +56,13 @@ pub proof fn also_lines_are_unwritten(a: Grammar, b: Grammar, amount: Amount, pa
 }
 
 // The result hasn't been read back, so it isn't fit for a receipt yet.
-pub fn draft(grammar: Grammar, amount: Amount) -> Text uses Legacy.split {
+pub fn draft(grammar: Grammar, amount: Amount, omitted: [Text] = []) -> Draft uses Legacy.split {
   claim Legacy.split.calls.size == 1 and Legacy.split(amount) returned _
 
   // A missing word or rule stops the phrase, and nothing else does. No word is skipped or replaced.
   claim every Legacy.split(_) returned parts {
     if phrase_for(grammar, amount, parts) is some(phrase) {
-      succeeds and result.bytes == phrase
+      succeeds and result.usual.bytes == phrase
     } else {
       fails
     }
@@ -64,7 +70,11 @@ pub fn draft(grammar: Grammar, amount: Amount) -> Text uses Legacy.split {
 
   parts = Legacy.split(amount)
   rule = needed_rule(grammar.amounts, amount)
-  vocabulary.assemble(grammar.words, expand(grammar, rule, parts.rupees, parts.paise))
+  tokens = expand(grammar, rule, parts.rupees, parts.paise)
+  usual = vocabulary.assemble(grammar.words, tokens)
+  if omitted.is_empty() { return Draft { usual, shortened: usual } }
+  shortened = vocabulary.assemble(grammar.words, omission.leave_out(tokens, omitted))
+  Draft { usual, shortened }
 }
 
 fn needed_rule(form: Form, number: Natural) -> read Rule {
