@@ -14,7 +14,7 @@ import ./reports { Report }
 // Spells out rupee amounts by a language's grammar, and reads each phrase back to check it.
 type Command =
   // spell out the amounts, or else each line of standard input
-  | spell(grammar: cli.File, amounts: List<Text>)
+  | spell(grammar: cli.File, amounts: List<Text>, SpellOptions)
   // print the amount that a phrase means
   | read(grammar: cli.File, phrase: Text)
   // list the lines of standard input whose words don't match their figures
@@ -24,7 +24,12 @@ type Command =
   // show where the wording differs from the old C module's, at each grouping boundary and word
   | compare(grammar: cli.File)
 
+data SpellOptions {
+  omit: List<Text>,  // leave out the words with these keys, such as rupees,only
+}
+
 Command is cli.Cli
+SpellOptions is cli.Cli { omit as "--omit KEYS" }
 
 type Unusable { message: Text }
 
@@ -60,20 +65,27 @@ fn after_flushing(exit_code: u8) -> u8 {
 }
 
 fn run(command: Command) -> Bool {
-  // The spell command spells the amounts that were given, by the grammar that was named. It prints
-  // in no other way, and no other command spells.
-  claim before spell_all(grammar, amounts) {
-    command is :spell(named, typed)
+  // The spell command spells the amounts that were given, by the grammar and without the keys that
+  // were named. It prints in no other way, and no other command spells.
+  claim before spell_all(grammar, amounts, omitted) {
+    command is :spell(named, typed, options)
       and amounts == typed
+      and omitted == options.omitted_keys()
+      and (every key in omitted { not key.is_empty() and grammar.words.has(key) })
       and any load(file) returned loaded { identical(file, named) and identical(grammar, loaded) }
   }
 
   claim never uses Stdout except [spell_all, read_phrase, print_report]
-  claim if command is :spell(_, _) { not read_phrase called and not print_report called }
-  claim if succeeds and command is :spell(_, _) { spell_all.calls.size == 1 }
+  claim if command is :spell(_, _, _) { not read_phrase called and not print_report called }
+  claim if succeeds and command is :spell(_, _, _) { spell_all.calls.size == 1 }
 
   match command {
-    :spell(file, amounts) => spell_all(load(file), amounts)
+    :spell(file, amounts, options) => {
+      grammar = load(file)
+      omitted = options.omitted_keys()
+      check_keys(grammar, omitted)
+      spell_all(grammar, amounts, omitted)
+    }
     :read(file, phrase) => read_phrase(load(file), phrase)
     :audit(file) => print_report(audit_input(load(file)))
     :check(file) => print_report(reports.check(load(file)))
@@ -98,12 +110,33 @@ fn load(file: cli.File) -> Grammar {
   }
 }
 
+fn SpellOptions.omitted_keys(self) -> List<Text> {
+  claim if @omit.is_empty() { result.is_empty() }
+
+  @omit.flat_map(keys => keys.split(',').map(key => "{key}"))
+}
+
+fn check_keys(grammar: Grammar, keys: [Text]) {
+  claim succeeds == every key in keys { not key.is_empty() and grammar.words.has(key) }
+
+  var mistakes = List<Text>()
+  for key in keys {
+    if key.is_empty() {
+      mistakes.push_unique("a key is empty")
+    } else if not grammar.words.has(key) {
+      mistakes.push_unique("the grammar has no word for \"{key}\"")
+    }
+  }
+
+  if not mistakes.is_empty() { fail Unusable { message: "--omit: {mistakes.join("; ")}" } }
+}
+
 // Returns whether every amount was released. One that isn't doesn't stop the others.
-fn spell_all(grammar: Grammar, amounts: [Text]) -> Bool {
-  // Each amount is spelled once, in order and by this grammar, and nothing else is printed.
+fn spell_all(grammar: Grammar, amounts: [Text], omitted: [Text]) -> Bool {
+  // Each amount is spelled once and in order, by this grammar and keys. Nothing else is printed.
   claim never uses Stdout except [spell]
-  claim before spell(used, _) { identical(used, grammar) }
-  claim before spell(_, text) {
+  claim before spell(used, _, keys) { identical(used, grammar) and keys == omitted }
+  claim before spell(_, text, _) {
     if amounts.is_empty() {
       last io.Reader.read_line returned some(line)
         and text == line.utf8_lossy()
@@ -128,7 +161,7 @@ fn spell_all(grammar: Grammar, amounts: [Text]) -> Bool {
 
   var is_clean = true
   for text in amounts {
-    if not spell(grammar, text) { is_clean = false }
+    if not spell(grammar, text, omitted) { is_clean = false }
   }
 
   if amounts.is_empty() {
@@ -136,21 +169,24 @@ fn spell_all(grammar: Grammar, amounts: [Text]) -> Bool {
     loop {
       next = input.read_line() catch e { fail Unusable { message: e.unquoted() } }
       line = next else break
-      if not spell(grammar, line.utf8_lossy()) { is_clean = false }
+      if not spell(grammar, line.utf8_lossy(), omitted) { is_clean = false }
     }
   }
 
   is_clean
 }
 
-fn spell(grammar: Grammar, text: Str) -> Bool {
+fn spell(grammar: Grammar, text: Str, omitted: [Text]) -> Bool {
   spec typed = amount.paise_in(text.trim())
 
   // Nothing is printed but the typed amount, and the phrase that this grammar released for it.
   claim never uses Stdout except [Console.print]
-  claim before release.release(used, total) { identical(used, grammar) and typed == total }
+  claim before release.release(used, total, keys) {
+    identical(used, grammar) and typed == total and keys == omitted
+  }
+
   claim before Console.print(line) {
-    any release.release(_, _) returned released {
+    any release.release(_, _, _) returned released {
       identical(released.grammar, grammar)
         and typed == released.amount
         and line == "{figures(released.amount)}\t{released.phrase}"
@@ -167,7 +203,7 @@ fn spell(grammar: Grammar, text: Str) -> Bool {
     return false
   }
 
-  released = release.release(grammar, total) catch e {
+  released = release.release(grammar, total, omitted) catch e {
     complain("{figures(total)} is withheld: {e.reason()}")
     return false
   }

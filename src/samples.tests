@@ -3,6 +3,7 @@ import ./grammar { Grammar }
 import ./grammar_file
 
 pub const english_text: Str = embed "../grammars/english.grammar"
+pub const hindi_text: Str = embed "../grammars/hindi.grammar"
 
 // The English grammar's text, with the first of each pair replaced by the second.
 pub fn english_text_with(changes: [(Str, Str)]) -> Text {

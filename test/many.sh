@@ -12,3 +12,9 @@ for grammar in "$(dirname "$0")"/../grammars/*.grammar; do
   test "$("$PROGRAM" read "$grammar" "$(tail -n 1 out | cut -f 2)")" = "$largest"
   test "$("$PROGRAM" audit "$grammar" < out)" = "audited $(grep -c '' amounts) lines: 0 listed"
 done
+
+# So does English for a cheque, whose phrases are the usual ones less two words.
+english=$(dirname "$0")/../grammars/english.grammar
+"$PROGRAM" spell --omit rupees,only "$english" < amounts > out
+"$PROGRAM" spell "$english" < amounts | sed 's/Rupees //; s/ Only$//' | diff - out
+test "$("$PROGRAM" audit "$english" < out)" = "audited $(grep -c '' amounts) lines: 0 listed"
