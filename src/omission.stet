@@ -3,20 +3,29 @@ import ./vocabulary { Token }
 
 fn is_space(token: Token) -> Bool { token is :separator(" ") }
 
-fn is_omitted(token: Token, keys: [Text]) -> Bool { token is :key(key) and keys.has(key) }
+spec fn uses_any(tokens: [Token], keys: [Text]) -> Bool {
+  any token in tokens { token is :key(key) and keys.has(key) }
+}
 
 // The spaces around words that are left out become one, or none at either end of the phrase.
 pub fn leave_out(tokens: [Token], keys: [Text]) -> List<Token> uses nothing {
   // Apart from spaces, just those words go. No word, dash or comma is added, changed or moved.
-  claim result.filter(token => not is_space(token))
-    == tokens.filter(token => not is_space(token) and not is_omitted(token, keys))
+  claim result.filter(token => token is not :separator(" ")) == tokens.filter(token => match token {
+    :key(key) => not keys.has(key)
+    :separator(text) => text != " "
+  })
 
   // A phrase that has none of them keeps even its spaces.
-  claim if not tokens.any(token => is_omitted(token, keys)) { result == tokens }
+  claim if not uses_any(tokens, keys) { result == tokens }
 
   var kept = List<Token>(), is_in_gap = false, gap_has_space = false
-  for token in tokens {
-    if is_omitted(token, keys) {
+  for at, token in tokens {
+    // Nothing changes before the first word that's left out.
+    invariant if not uses_any(tokens[..at], keys) {
+      kept == tokens[..at] and not is_in_gap and not gap_has_space
+    }
+
+    if token is :key(key) and keys.has(key) {
       is_in_gap = true
       while kept.last() is some(last) and is_space(last) {
         _ = kept.pop()

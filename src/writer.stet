@@ -68,6 +68,19 @@ pub fn draft(grammar: Grammar, amount: Amount, omitted: [Text] = []) -> Draft us
     }
   }
 
+  // The shortened phrase is made from the usual one's words, less the omitted ones.
+  claim if succeeds {
+    if omitted.is_empty() {
+      result.shortened == result.usual
+    } else {
+      any omission.leave_out(whole, keys) returned kept {
+        keys == omitted
+          and assembled(grammar, whole) == result.usual.bytes
+          and assembled(grammar, kept) == result.shortened.bytes
+      }
+    }
+  }
+
   parts = Legacy.split(amount)
   rule = needed_rule(grammar.amounts, amount)
   tokens = expand(grammar, rule, parts.rupees, parts.paise)
