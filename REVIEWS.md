@@ -28,3 +28,22 @@ Earlier tickets accepted these, and they still happen:
 
 ### What's called proved
 README.md said that `--omit` is proved to drop the words with those keys. The claims don't say that a word in a phrase is known by its key. In a scratch copy, `expand` passed a pattern's words on as separators. The claims in src/writer.stet were still proved, and `--omit rupees,only` printed "Rupees Five Only". The committed program gets this right, but only tests check it.
+
+## 2027-01-08, second review, at 3eb04e1
+**No bug was found.** This one looked where the review above didn't.
+
+### What was tried
+- 1,490 grammar files with random forms, units, word orders, separators, irregular forms, gaps and `also` lines, with rules for numbers below 160. A model written for this review listed every wording of every amount. It agreed with `spell`, with and without `--omit`, and with `audit`. `check` listed exactly the model's gaps, and `compare` tried its smallest amount for each word and gap.
+- Each of the supplied grammars' 328 lines deleted in turn. The only printed phrase that changed was Hindi's for 1.00, which became regular without its irregular form.
+- Grammars that a user might write: millions, arab and kharab, डेढ़ and ढाई, counting in twenties, and the rest before the count. With 2,000 irregular forms, `check` took 17 seconds.
+- `spell` fed a line at a time, left idle, and paused. Also slow and non-blocking pipes, and four runs writing to one file or pipe. No line was lost or torn. 3,000,000 amounts took no more memory than 10,000, which was 14 MB.
+- The program moved, or run through a link. Without rupee-words.foreign, it says so and exits with 2. If the C module's process is killed, it says so and exits with 101, with no wrong phrase.
+- `audit` on 100,000 lines that all fail, are in another language, have no spaces, or end in CR alone. That last file is listed as one line. English lines with paise took 8 to 19 seconds, more for larger amounts, where README.md says about 5.
+
+### For the owner to decide
+Each of these follows from something in README.md or NOTES.md, but could hurt a user.
+
+1. **Should `check` try round hundreds with paise, such as 100.25?** It misses the ambiguity that comes of dropping "and". Add `also both = {rupees:rupees} {paise:paise} only` to English, as one might to read "Rupees Five Fifty Paise Only" (question 5 above). `check` says "0 withheld" and `compare` says "0 changed". Yet `spell` now withholds 100.25, which could also mean 120.05, and likewise 1,000.55 and 2,500.75. It withheld 75 of 10,000 random amounts below a lakh. `check` also passes English with no `also` lines and no `and` in its `both` line. README.md does say that an ambiguity of several words may escape.
+2. **Should a `#` or a second `=` in a word be refused, as `//` is?** With `lakh = लाख # check this`, Hindi passes `check` and prints 1,00,000 as "एक लाख # check this रुपये मात्र". With two lines run together, as in `only = मात्र also only = केवल`, it passes too, and prints "पाँच रुपये मात्र also only = केवल".
+3. **Should a word with no letters count as missing?** A translator might mark a gap with `lakh = ?` or `lakh = ""`. `spell` then releases `Rupees One ? Only` or `Rupees One "" Only`.
+4. **Should `audit` ignore a comma between a ten and its unit?** It passes 0.25 as "Twenty, Five Paise". After a cheque's printed "Rupees", a person could read that as 20.05.
