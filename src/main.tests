@@ -424,3 +424,41 @@ test "a key that's empty or has no word ends the run with 2" with scenarios {
     }
   })
 }
+
+// This is displayed as "Rupees Nine Hundred One Only".
+const reordered = "Rupees \u{2067}\u{2066}One\u{2069} \u{2066}Hundred\u{2069} "
+  + "\u{2066}Nine\u{2069}\u{2069} Only"
+
+test "audit lists a phrase with a direction mark, unless its line is malformed" with scenarios {
+  with_tool(() => {
+    input = """
+      109\t{reordered}
+      109\tRupees One Hundred Nine Only
+      5\tRupees Five Only\u{200e}
+      6\t\u{200f}Rupees Five Only
+      40\tRupees Fourty\u{61c} Only
+      five\tRupees \u{202e}Five\u{202c} Only
+      5\tRupees Fi\u{200d}ve\u{200b} Only
+
+      """
+    stdout = """
+      line 1: direction mark
+      line 3: direction mark
+      line 4: direction mark
+      line 5: direction mark
+      line 6: malformed
+      audited 7 lines: 5 listed
+
+      """
+    expect run_command("audit en", input: input) == CommandResult { exit_code: 1, stdout }
+  })
+}
+
+test "read refuses a phrase with a direction mark" with scenarios {
+  with_tool(() => {
+    expect run_command("read en '{reordered}'") == CommandResult {
+      exit_code: 1,
+      stderr: "rupee-words: the phrase has a mark that changes the direction of text\n",
+    }
+  })
+}
