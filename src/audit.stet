@@ -2,6 +2,7 @@
 import system
 import unicode
 import ./amount { Amount, figures }
+import ./direction
 import ./grammar { Grammar }
 import ./reader { means_only, read_back }
 import ./vocabulary { Place, letters_of }
@@ -23,6 +24,9 @@ pub spec fn passes(grammar: Grammar, line: Str) -> Bool {
 
 pub fn examine(grammar: Grammar, line: Str) -> Finding? {
   claim (result is none) == passes(grammar, line)
+
+  // Nothing in a line that passes, figures or words, can make it display in another order.
+  claim if result is none { not direction.has_mark(line) }
 
   (typed, some(phrase)) = line.cut('\t') else return :malformed
   total = amount.from_figures(typed.trim()) catch _ { return :malformed }

@@ -5,6 +5,7 @@
 part proofs/reader
 
 import ./amount { Amount, Natural }
+import ./direction
 import ./grammar { Form, Grammar, Rule }
 import ./patterns { FormId, Piece, has_role }
 import ./spans { Block, Span, Unit, is_in_block }
@@ -36,6 +37,9 @@ pub spec fn is_true_reading(reading: Reading, grammar: Grammar, letters: Str) ->
 
 pub fn read_back(grammar: Grammar, phrase: Str) -> Reading uses nothing {
   claim is_true_reading(result, grammar, vocabulary.letters_of(phrase))
+
+  // A phrase has a meaning only if it's displayed in the order in which it was read.
+  claim if result is :exactly(_) | :ambiguous(_, _) { not direction.has_mark(phrase) }
 
   read_letters(grammar, vocabulary.letters_of(phrase))
 }
