@@ -17,6 +17,7 @@
 10. Without `--omit`, the supplied grammars spell every amount exactly as they would without their `also` lines.
 11. Without `--omit`, `spell` prints the usual phrase, with every word and space that the grammar gives it.
 12. A phrase that's printed with `--omit` is the usual one less those words. No other word is added, changed or moved.
+13. A phrase with a mark that changes the direction of text means no amount. `audit` never passes a line that has one.
 
 ## Other rules
 - One language is one grammar file. Two files, or two versions of one file, aren't checked against each other.
@@ -42,7 +43,7 @@
 - `also` lines add no amounts to those that `check` and `compare` try, and what only they lack isn't listed as missing. So neither command shows a misspelled `also` line.
 - `also = Too` is an ordinary word whose key is `also`. `[amount]` needs its three ordinary lines, whatever `also` lines it has.
 - `audit` looks for an unknown word between spaces of any kind, such as tabs and no-break spaces. A part that reading ignores altogether, such as a lone dash, is never unknown.
-- In an unknown word, control characters and marks that change the direction of text are escaped byte by byte, as in `\x1b`, as they are on standard error. Quotes and backslashes are left as typed, and a byte that isn't UTF-8 shows as U+FFFD.
+- In an unknown word, control characters are escaped byte by byte, as in `\x1b`, as they are on standard error. Quotes and backslashes are left as typed, and a byte that isn't UTF-8 shows as U+FFFD.
 - `audit`'s summary has one form, even in `audited 1 lines: 0 listed`. If its grammar or its input can't be read, it prints no findings and no summary.
 - In English, a full stop is read only after "Only" or "Rs", and rupees and paise always have "and" between them.
 - An amount that's withheld without `--omit` is withheld with it, for the same reason, since the stationery puts the words back.

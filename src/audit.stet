@@ -9,6 +9,7 @@ import ./vocabulary { Place, letters_of }
 
 pub type Finding =
   | malformed
+  | direction_mark
   | ambiguous(Amount, Amount)
   | differs(in_figures: Amount, in_words: Amount)
   | unknown_word(Text)
@@ -19,7 +20,7 @@ pub spec fn passes(grammar: Grammar, line: Str) -> Bool {
   line.cut('\t') is (typed, some(phrase))
     and amount.paise_in(typed.trim()) is some(total)
     and 0 <= total < 1 << 63
-    and means_only(grammar, letters_of(phrase), total)
+    and means_only(grammar, phrase, total)
 }
 
 pub fn examine(grammar: Grammar, line: Str) -> Finding? {
@@ -34,6 +35,7 @@ pub fn examine(grammar: Grammar, line: Str) -> Finding? {
     :exactly(found) if found == total => none
     :exactly(found) => :differs(total, found)
     :ambiguous(a, b) => :ambiguous(a, b)
+    :no_amount if direction.has_mark(phrase) => :direction_mark
     :no_amount => {
       parts = unicode.words(phrase)
       unknown = parts.first_where(text => not is_known(grammar, text)) else return :unreadable
@@ -61,6 +63,7 @@ fn is_known(grammar: Grammar, text: Str) -> Bool {
 pub fn Finding.description(self) -> Text {
   match self {
     :malformed => "malformed"
+    :direction_mark => "direction mark"
     :ambiguous(a, b) => "ambiguous: {figures(a)} or {figures(b)}"
     :differs(total, found) => "differs: figures {figures(total)}, words {figures(found)}"
     :unknown_word(text) => "unknown word: {system.unquoted_line("\"{text}\"")}"

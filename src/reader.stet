@@ -21,26 +21,34 @@ spec fn can_mean(grammar: Grammar, letters: Str, amount: Amount) -> Bool {
   Search { grammar, letters }.form_fits(grammar.amounts, amount, :at(0), :at(letters.size))
 }
 
-pub spec fn means_only(grammar: Grammar, letters: Str, amount: Amount) -> Bool {
+spec fn is_sole_meaning(grammar: Grammar, letters: Str, amount: Amount) -> Bool {
   can_mean(grammar, letters, amount)
     and every other: Amount { other == amount or not can_mean(grammar, letters, other) }
+}
+
+// A phrase means what its letters do, unless it may be displayed in another order.
+pub spec fn means_only(grammar: Grammar, phrase: Str, amount: Amount) -> Bool {
+  not direction.has_mark(phrase) and is_sole_meaning(grammar, vocabulary.letters_of(phrase), amount)
 }
 
 // No meaning is missed, and none is made up.
 pub spec fn is_true_reading(reading: Reading, grammar: Grammar, letters: Str) -> Bool {
   match reading {
     :no_amount => every amount: Amount { not can_mean(grammar, letters, amount) }
-    :exactly(amount) => means_only(grammar, letters, amount)
+    :exactly(amount) => is_sole_meaning(grammar, letters, amount)
     :ambiguous(a, b) => a < b and can_mean(grammar, letters, a) and can_mean(grammar, letters, b)
   }
 }
 
 pub fn read_back(grammar: Grammar, phrase: Str) -> Reading uses nothing {
-  claim is_true_reading(result, grammar, vocabulary.letters_of(phrase))
+  claim if not direction.has_mark(phrase) {
+    is_true_reading(result, grammar, vocabulary.letters_of(phrase))
+  }
 
   // A phrase has a meaning only if it's displayed in the order in which it was read.
   claim if result is :exactly(_) | :ambiguous(_, _) { not direction.has_mark(phrase) }
 
+  if direction.has_mark(phrase) { return :no_amount }
   read_letters(grammar, vocabulary.letters_of(phrase))
 }
 

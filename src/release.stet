@@ -13,7 +13,7 @@ pub type Released {
 }
   // A released phrase reads back as its own amount, and as no other.
   claim read_back(@grammar, @phrase) == :exactly(@amount)
-  claim means_only(@grammar, letters_of(@phrase), @amount)
+  claim means_only(@grammar, @phrase, @amount)
 
 pub type Withheld =
   | missing_word(key: Text)
@@ -48,8 +48,8 @@ pub fn release(grammar: Grammar, amount: Amount, omitted: [Text] = []) -> Releas
 
   claim every writer.draft(_, _, _) returned written {
     succeeds
-      == (means_only(grammar, letters_of(written.usual), amount)
-        and means_only(grammar, letters_of(written.shortened), amount))
+      == (means_only(grammar, written.usual, amount)
+        and means_only(grammar, written.shortened, amount))
   }
 
   draft = writer.draft(grammar, amount, omitted) catch e {
