@@ -462,3 +462,33 @@ test "read refuses a phrase with a direction mark" with scenarios {
     }
   })
 }
+
+test "spell takes a placeholder for a missing word, but prints other symbols" with scenarios {
+  with_tool(() => {
+    write_file("draft", without_also_lines(english_text_with([
+      ("= Thousand", "= '?? ??'"),
+      ("= Lakh", "= ?"),
+      ("= Crore", `= ""`),
+      ("= Rupees", "= ₹"),
+      ("= and", "= &"),
+      ("= Only", "= /-"),
+    ])))
+    expect run_command("spell draft 100000 5.50 2,00,00,000 3000 900") == CommandResult {
+      exit_code: 1,
+      stdout: "5.50\t₹ Five & Fifty Paise /-\n900.00\t₹ Nine Hundred /-\n",
+      stderr: "rupee-words: 1,00,000.00 is withheld: the word for lakh is missing\n"
+        + "rupee-words: 2,00,00,000.00 is withheld: the word for crore is missing\n"
+        + "rupee-words: 3,000.00 is withheld: the word for thousand is missing\n",
+    }
+  })
+}
+
+test "check lists a placeholder as a missing word" with scenarios {
+  with_tool(() => {
+    write_file("draft", english_text_with([("Fourteen", "???")]))
+    expect run_command("check draft") == CommandResult {
+      exit_code: 1,
+      stdout: "missing: the word for 14\ntried 1072 amounts: 10 withheld\n",
+    }
+  })
+}
