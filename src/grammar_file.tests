@@ -15,6 +15,19 @@ test "a word that's left blank is missing" {
   expect not english_with([("lakh = Lakh", "lakh =")]).words.has("lakh")
 }
 
+// Every command works from the parsed grammar alone, so none can tell the two apart.
+test "any run of question marks, straight quotes and spaces is the same as a blank" {
+  parts = ["", "?", `"`, "'", " ", "\t", "\u{a0}"]
+  text = "{each(parts)}{each(parts)}{each(parts)}"
+  (line, key) = each(("\nlakh = Lakh\n", "lakh"), ("\nalso lakh = Lac\n", "also lakh"))
+  expect english_with([(line, "\n{key} = {text}\n")]) == english_with([(line, "\n{key} =\n")])
+}
+
+test "anything else is still a word, as it stands" {
+  text = each("₹", "&", "/-", "TODO", "Lakh?", "Lakh ?", `"Lakh"`, "l'un", "“”", "？", "?!", "?-?")
+  expect english_with([("\nlakh = Lakh", "\nlakh = {text}")]).words.get("lakh")?.text == text
+}
+
 test "a mistake in the layout is reported with its line" {
   for (text, expected) in [
     ("", bad(none, "there's no [words] section")),

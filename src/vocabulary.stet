@@ -6,6 +6,13 @@ pub type Word {
   letters: Text,        // what's compared when the word is read back
   fixed_letters: Text,  // those letters, without any movable marks at their end
 }
+  // Every word that's printed or read is one of these, so none stands in for a translation.
+  claim not is_placeholder(@text)
+
+// What a translator leaves for a word that's still to come: nothing, or the likes of ? and "".
+pub fn is_placeholder(text: Str) -> Bool {
+  text.char_list().all(c => c is '?' | '"' | '\'' or c.is_space())
+}
 
 // Returns none for text that's invisible, or that could move other text around on a receipt.
 pub fn Word.of(text: Str) -> Word? {
