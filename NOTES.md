@@ -18,6 +18,7 @@
 11. Without `--omit`, `spell` prints the usual phrase, with every word and space that the grammar gives it.
 12. A phrase that's printed with `--omit` is the usual one less those words. No other word is added, changed or moved.
 13. A phrase with a mark that changes the direction of text means no amount. `audit` never passes a line that has one.
+14. No released phrase has a word made only of question marks and straight quotes.
 
 ## Other rules
 - One language is one grammar file. Two files, or two versions of one file, aren't checked against each other.
@@ -31,6 +32,7 @@
 - An irregular form doesn't cancel its number's regular wording, which `read` still accepts and no other amount may use.
 - A malformed line makes the whole grammar unusable. A missing word or rule stops only the phrases that need it.
 - A word can't be invisible, or hold control characters or marks that change the direction of text.
+- The spaces in a placeholder may be of any kind, such as tabs and no-break spaces. Its question marks and quotes are only the ASCII ones.
 - Any script's comma is a comma, and a minus sign is a dash. Unicode's formatting characters and blank symbols, such as the empty braille cell, count as invisible.
 - A Malayalam chillu or a Bengali khanda ta counts as its consonant with a virama, which is how older text encodes it.
 - A Greek iota counts as an iota subscript, since they have one capital. So "αί" and "άι" are the same wording.

@@ -98,8 +98,8 @@ fn parse_also_words(section: Section) -> List<AlsoWord> {
 fn parse_word(entry: Entry) -> Word? {
   if not patterns.is_key(entry.key) { fail bad(entry.line, "a key is made of a-z, 0-9, _ and .") }
 
-  // A blank is a word that hasn't been translated yet, so it's missing.
-  if entry.value.is_empty() { return none }
+  // A word that hasn't been translated yet is missing.
+  if vocabulary.is_placeholder(entry.value) { return none }
   Word.of(entry.value) else fail bad(entry.line, "a word has to be visible and safe to print")
 }
 

@@ -14,8 +14,10 @@ pub fn is_placeholder(text: Str) -> Bool {
   text.char_list().all(c => c is '?' | '"' | '\'' or c.is_space())
 }
 
-// Returns none for text that's invisible, or that could move other text around on a receipt.
+// Returns none for a placeholder, and for text that's invisible or could move other text around on
+// a receipt.
 pub fn Word.of(text: Str) -> Word? {
+  if is_placeholder(text) { return none }
   letters = letters_of(text)
   if letters.is_empty() or text.char_list().any(c => c.is_unsafe_to_print()) { return none }
   (fixed_letters, _) = unicode.split_suffix_where(letters, is_movable_mark)
