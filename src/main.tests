@@ -492,3 +492,29 @@ test "check lists a placeholder as a missing word" with scenarios {
     }
   })
 }
+
+test "a note after a word, or a second line run into it, ends any command with 2" with scenarios {
+  with_tool(() => {
+    for (text, line) in [
+      (english_text_with([("\nlakh = Lakh", "\nlakh = Lakh # check this")]), 61),
+      (
+        english_text_with([("\nlakh = Lakh", "\nlakh = Lakh\nalso lakh = Lac also lakh = Lacs")]),
+        62,
+      ),
+      ("[words]\nlakh = लाख # check this", 2),
+      ("[words]\n\nonly = मात्र also only = केवल", 3),
+    ] {
+      write_file("draft", text)
+      stderr = "rupee-words: draft:{line}: a word can't hold # or =\n"
+      for command in [
+        "spell draft 5 100000",
+        "read draft Five",
+        "audit draft",
+        "check draft",
+        "compare draft",
+      ] {
+        expect run_command(command) == CommandResult { exit_code: 2, stderr }
+      }
+    }
+  })
+}
