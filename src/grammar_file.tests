@@ -62,6 +62,14 @@ test "a comment is refused wherever it starts, unless it has the line to itself"
   expect english_with([("[words]", "[words]\n//note\n  // lakh = Lac")]) == english()
 }
 
+test "a # or an = is refused anywhere in a word, even in a placeholder or on an also line" {
+  (key, word, sign) = (each("lakh", "also lakh"), each("", "?", "One Lakh"), each("#", "="))
+  for at in 0..=word.size {
+    expect parse("[words]\n{key} ={word[..at]}{sign}{word[at..]}") fails mistake
+      and mistake == bad(2, "a word can't hold # or =")
+  }
+}
+
 test "a rule is refused if it could loop, lose part of a number or contradict another" {
   for (rules, expected) in [
     (`1.. = {count}`, "a rule with no unit can only use a form that's above its own"),

@@ -1,5 +1,6 @@
 // A pattern puts words in order, as "{count} lakh {rest}" does.
 import ./amount { Natural }
+import ./vocabulary { Separator }
 
 // A rule divides a number into a count of units and the rest. For an amount, those are its rupees
 // and its paise.
@@ -9,7 +10,7 @@ pub type Role = count | rest
 pub type FormId = Size
 
 pub type Piece =
-  | separator(Text)
+  | separator(Separator)
   | word(key: Text)
   | counted_word(suffix: Text)  // the word whose key is the count and then the suffix, as in #0
   | slot(Role, FormId)          // the count or the rest, as that form words it

@@ -3,7 +3,7 @@
 import ./amount { Amount, Natural, figures }
 import ./grammar { Grammar }
 import ./reader { means_only, read_back }
-import ./vocabulary { letters_of }
+import ./vocabulary { has_stray_syntax, letters_of }
 import ./writer
 
 pub type Released {
@@ -14,6 +14,9 @@ pub type Released {
   // A released phrase reads back as its own amount, and as no other.
   claim read_back(@grammar, @phrase) == :exactly(@amount)
   claim means_only(@grammar, @phrase, @amount)
+
+  // It has no # or =, whatever its grammar's file holds.
+  claim not has_stray_syntax(@phrase)
 
 pub type Withheld =
   | missing_word(key: Text)
@@ -66,6 +69,8 @@ pub fn release(grammar: Grammar, amount: Amount, omitted: [Text] = []) -> Releas
 }
 
 fn release_phrase(grammar: Grammar, amount: Amount, take phrase: Text) -> Released {
+  proved require not has_stray_syntax(phrase)
+
   match read_back(grammar, phrase) {
     :exactly(found) if found == amount => Released { grammar, amount, phrase }
     :exactly(found) => fail Withheld.misread(found)

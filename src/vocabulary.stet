@@ -8,6 +8,10 @@ pub type Word {
 }
   // Every word that's printed or read is one of these, so none stands in for a translation.
   claim not is_placeholder(@text)
+  claim not has_stray_syntax(@text)
+
+// A # begins a note, and an = comes of two lines of a grammar that were run together.
+pub spec fn has_stray_syntax(text: [u8]) -> Bool { text.has('#') or text.has('=') }
 
 // What a translator leaves for a word that's still to come: nothing, or the likes of ? and "".
 pub fn is_placeholder(text: Str) -> Bool {
@@ -129,8 +133,11 @@ pub type Vocabulary = Map<Text, Word>
 // Another spelling for a key, which is read but never printed.
 pub data AlsoWord { key: Text, word: Word }
 
+// All that a phrase can have besides its words.
+pub type Separator = Text where it is " " | "-" | ","
+
 // A part of a phrase whose words haven't been looked up yet.
-pub type Token = key(Text) | separator(Text)
+pub type Token = key(Text) | separator(Separator)
 
 pub data MissingWord { key: Text }
 
@@ -142,6 +149,8 @@ pub fn assemble(words: Vocabulary, tokens: [Token]) -> Text uses nothing {
   claim if succeeds {
     result.bytes == tokens.flat_map(token => spelling(words, token))
   }
+
+  claim if succeeds { not has_stray_syntax(result) }
 
   var phrase = ""
   for token in tokens {

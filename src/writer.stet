@@ -4,7 +4,7 @@ import ./grammar { Form, Grammar, Rule }
 import ./legacy { Legacy, Split }
 import ./omission
 import ./patterns { Piece }
-import ./vocabulary { Token, spelling }
+import ./vocabulary { Token, has_stray_syntax, spelling }
 
 pub data MissingRule { form: Text, number: Natural }
 
@@ -79,6 +79,10 @@ pub fn draft(grammar: Grammar, amount: Amount, omitted: [Text] = []) -> Draft us
           and assembled(grammar, kept) == result.shortened.bytes
       }
     }
+  }
+
+  claim if succeeds {
+    not has_stray_syntax(result.usual) and not has_stray_syntax(result.shortened)
   }
 
   parts = Legacy.split(amount)
