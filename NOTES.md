@@ -18,7 +18,7 @@
 11. Without `--omit`, `spell` prints the usual phrase, with every word and space that the grammar gives it.
 12. A phrase that's printed with `--omit` is the usual one less those words. No other word is added, changed or moved.
 13. A phrase with a mark that changes the direction of text means no amount. `audit` never passes a line that has one.
-14. No released phrase has a word made only of question marks and straight quotes.
+14. No released phrase has a `#`, an `=`, or a word made only of question marks and straight quotes.
 
 ## Other rules
 - One language is one grammar file. Two files, or two versions of one file, aren't checked against each other.

@@ -11,17 +11,17 @@ pub type Word {
   claim not has_stray_syntax(@text)
 
 // A # begins a note, and an = comes of two lines of a grammar that were run together.
-pub spec fn has_stray_syntax(text: [u8]) -> Bool { text.has('#') or text.has('=') }
+pub fn has_stray_syntax(text: Str) -> Bool { text.has('#') or text.has('=') }
 
 // What a translator leaves for a word that's still to come: nothing, or the likes of ? and "".
 pub fn is_placeholder(text: Str) -> Bool {
   text.char_list().all(c => c is '?' | '"' | '\'' or c.is_space())
 }
 
-// Returns none for a placeholder, and for text that's invisible or could move other text around on
-// a receipt.
+// Returns none for a placeholder or stray syntax, and for text that's invisible or could move other
+// text around on a receipt.
 pub fn Word.of(text: Str) -> Word? {
-  if is_placeholder(text) { return none }
+  if is_placeholder(text) or has_stray_syntax(text) { return none }
   letters = letters_of(text)
   if letters.is_empty() or text.char_list().any(c => c.is_unsafe_to_print()) { return none }
   (fixed_letters, _) = unicode.split_suffix_where(letters, is_movable_mark)
