@@ -34,13 +34,17 @@ test "Tamil changes endings, and joins words" {
   expect spelled(tamil, "1,01,00,001") == "ரூபாய் ஒரு கோடியே ஒரு இலட்சத்து ஒன்று மட்டும்"
 }
 
-test "Hindi and Tamil leave out only the words that they can read a phrase without" {
+test "Hindi and Tamil leave out the words that a cheque has printed" {
   expect spelled(hindi, "1.49", ["only"]) == "एक रुपया और उनचास पैसे"
-  expect spelled(hindi, "500", ["rupees"]) fails Withheld.unreadable
-  expect spelled(tamil, "2,000", [each("rupees", "only")]) fails Withheld.unreadable
+  expect spelled(hindi, "500", ["rupees"]) == "पाँच सौ मात्र"
+  expect spelled(hindi, "1.50", ["rupee", "rupees"]) == "एक और पचास पैसे मात्र"
+  expect spelled(tamil, "500", ["rupees"]) == "ஐந்நூறு மட்டும்"
+  expect spelled(tamil, "500", ["only"]) == "ரூபாய் ஐந்நூறு"
+  expect spelled(tamil, "1.50", ["rupees", "only"]) == "ஒன்று மற்றும் ஐம்பது பைசா"
+  expect spelled(tamil, "2,000", ["rupees", "only"]) == "இரண்டாயிரம்"
 
-  wider = tamil.replace("[amount]", "[amount]\nalso rupees = \{rupees}")
-  expect spelled(wider, "2,000", ["rupees", "only"]) == "இரண்டாயிரம்"
+  // Hindi's singular has a key of its own.
+  expect spelled(hindi, "1.50", ["rupees"]) == "एक रुपया और पचास पैसे मात्र"
 }
 
 test "each grammar passes its check" {
