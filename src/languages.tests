@@ -78,6 +78,29 @@ test "each grammar counts as its language's plain model does" { check_wording(co
 
 test "each grammar words any amount as that model does" (total: Amount) { check_wording([total]) }
 
+// Leaves out each choice of the words that a cheque may have printed.
+fn check_cheques(amounts: [Amount]) {
+  is_hindi = each(true, false)
+  grammar = grammar_file.parse(if is_hindi { hindi } else { tamil })
+  words: List<(Text, Text)> = if is_hindi {
+    [("rupee", "रुपया"), ("rupees", "रुपये"), ("only", "मात्र")]
+  } else {
+    [("rupees", "ரூபாய்"), ("only", "மட்டும்")]
+  }
+
+  printed = Map.of_pairs(words.filter(_ => each(false, true)))
+  for total in amounts {
+    (rupees, paise) = (total / 100, total % 100)
+    usual = if is_hindi { in_hindi(rupees, paise) } else { in_tamil(rupees, paise) }
+    written = usual.words().filter(word => not printed.values().has(word)).join(" ")
+    expect release(grammar, total, printed.keys()).phrase == written
+  }
+}
+
+test "each grammar counts on any cheque" { check_cheques(counting_amounts()) }
+
+test "each grammar releases any amount on any cheque" (total: Amount) { check_cheques([total]) }
+
 test "counting uses every word, so none can change unnoticed" {
   whole = grammar_file.parse(each(hindi, tamil))
   amounts = counting_amounts()
