@@ -1,8 +1,7 @@
 # Notes
 
 ## Open questions
-- Should Tamil read a phrase without its word for rupees or only, and Hindi without its word for rupees? The ticket wants `--omit` in any language, but leaves those grammars unchanged. Such phrases don't read back, so by rules 1 and 8 they're withheld. A few `also` lines would release them.
-- Is it right that an `also` line can let a shortened phrase through? The ticket's own example reads back only by one. So rules 9 and 10 are taken to be about the usual phrase, which is the one without `--omit`.
+None.
 
 ## Rules that must always hold
 1. A phrase that's released reads back as exactly my amount, to the paisa, and as no other. That goes for one that `--omit` has shortened, too.

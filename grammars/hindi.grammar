@@ -19,6 +19,7 @@ also both = {rupees:rupees} and {paise:paise}
 [rupees]
 1 = 1 rupee
 0.. = {count:number} rupees
+also 0.. = {count:number}
 
 [paise]
 1 = 1 paisa

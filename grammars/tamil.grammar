@@ -6,6 +6,15 @@ rupees = rupees {rupees} only
 paise = {paise:before_noun} paise only
 both = rupees {rupees} and {paise:before_noun} paise only
 
+// A cheque may have the word for rupees, the word for only, or both already printed.
+also rupees = {rupees} only
+also rupees = rupees {rupees}
+also rupees = {rupees}
+also paise = {paise:before_noun} paise
+also both = {rupees} and {paise:before_noun} paise only
+also both = rupees {rupees} and {paise:before_noun} paise
+also both = {rupees} and {paise:before_noun} paise
+
 [number]
 0..19 = #
 20..99 by 10 = #0 | #0.more {rest}

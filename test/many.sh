@@ -13,8 +13,14 @@ for grammar in "$(dirname "$0")"/../grammars/*.grammar; do
   test "$("$PROGRAM" audit "$grammar" < out)" = "audited $(grep -c '' amounts) lines: 0 listed"
 done
 
-# So does English for a cheque, whose phrases are the usual ones less two words.
-english=$(dirname "$0")/../grammars/english.grammar
-"$PROGRAM" spell --omit rupees,only "$english" < amounts > out
-"$PROGRAM" spell "$english" < amounts | sed 's/Rupees //; s/ Only$//' | diff - out
-test "$("$PROGRAM" audit "$english" < out)" = "audited $(grep -c '' amounts) lines: 0 listed"
+# So does each for a cheque, whose phrases are the usual ones less the words that it has printed.
+check_cheques() {
+  grammar=$(dirname "$0")/../grammars/$1.grammar
+  "$PROGRAM" spell --omit "$2" "$grammar" < amounts > out
+  "$PROGRAM" spell "$grammar" < amounts | sed "$3" | diff - out
+  test "$("$PROGRAM" audit "$grammar" < out)" = "audited $(grep -c '' amounts) lines: 0 listed"
+}
+
+check_cheques english rupees,only 's/Rupees //; s/ Only$//'
+check_cheques hindi rupee,rupees,only 's/ रुपया//; s/ रुपये//; s/ मात्र$//'
+check_cheques tamil rupees,only 's/ரூபாய் //; s/ மட்டும்$//'
