@@ -518,3 +518,24 @@ test "a note after a word, or a second line run into it, ends any command with 2
     }
   })
 }
+
+test "check lists the round sums whose paise run into their rupees" with scenarios {
+  with_tool(() => {
+    no_and = (`both = rupees {rupees} and`, `both = rupees {rupees}`)
+    write_file("draft", without_also_lines(english_text_with([no_and])))
+    var stdout = ""
+    for rupees in [100, 1_000, 100_000, 10_000_000] {
+      for paise in 21..100 {
+        units = paise % 10
+        if units == 0 { continue }
+        (total, other) = (rupees * 100 + paise, (rupees + paise - units) * 100 + units)
+        phrase = "Rupees {in_english(rupees)} {in_english(paise)} Paise Only"
+        stdout.add("ambiguous: {figures(total)} is \"{phrase}\", ")
+        stdout.add("but its wording could also mean {figures(other)}\n")
+      }
+    }
+
+    stdout.add("tried 1464 amounts: 288 withheld\n")
+    expect run_command("check draft") == CommandResult { exit_code: 1, stdout }
+  })
+}
