@@ -271,6 +271,15 @@ test "check tries the smallest amount for each word and gap, once and in order" 
   expect tried == Set.of(tried + amounts_to_try(sketch, language)).keys().sorted()
 }
 
+test "check tries each round sum with every number of paise, whatever the grammar" (seed: u64) {
+  tried = boundaries.samples(grammar_file.parse(Sketch(seed, plain_letters).source()))
+  for rupees in [100, 1_000, 100_000, 10_000_000] {
+    for paise in 1..=99 {
+      expect tried.count(total => total == rupees * 100 + paise) == 1
+    }
+  }
+}
+
 test "each kind of also line often gives a sketch wordings that it wouldn't otherwise read" {
   set_time_limit(120s)
   var words = 0, patterns_read = 0, rules = 0

@@ -57,6 +57,24 @@ test "check lists a phrase that an also line makes ambiguous" {
     .has(`ambiguous: 19.00 is "Rupees Nineteen Only", but its wording could also mean 90.00`)
 }
 
+test "check lists each round sum with paise that's withheld, though no other amount is" {
+  var words = "[words]", findings = List<Text>()
+  for rupees in [100, 1_000, 100_000, 10_000_000] {
+    for paise in 1..=99 {
+      total = rupees * 100 + paise
+      phrase = Legacy.fixed_wording(total)
+      words.add("\nalso twin = {phrase}")
+      findings.push(
+        "ambiguous: {figures(total)} is \"{phrase}\", but its wording could also mean 7.00"
+      )
+    }
+  }
+
+  // This makes each of those whole phrases another wording for 7.00.
+  language = english_with([("[rupees]", "[rupees]\nalso 7 = twin"), ("[words]", words)])
+  expect check(language) == Report { findings, summary: "tried 1464 amounts: 396 withheld" }
+}
+
 test "also rules add no amounts, and what only they lack isn't missing" {
   language =
     english_with([("[words]", "also 12 = dozen\nalso 144 = gross\n[words]\ngross = Gross")])
