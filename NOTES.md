@@ -37,7 +37,7 @@ None.
 - A Greek iota counts as an iota subscript, since they have one capital. So "αί" and "άι" are the same wording.
 - `check` and `compare` both try the grouping boundaries, the smallest amount whose wording calls for each word, and the smallest that lacks each word, run of words or rule that `check` lists as missing. Each amount is tried and counted once, in rising order.
 - An amount calls for a word even if it's withheld for some other reason. It lacks a run of words if it calls for any one of them, by whichever rule.
-- `check` also tries every amount below two rupees, and each rule with its first hundred counts.
+- `check` also tries every amount below two rupees, the round sums that README.md gives, and each rule with its first hundred counts.
 - An ambiguous phrase is reported with two of its meanings, though it may have more.
 - The grouping boundaries are each power of ten and each end of a rule's range, in rupees, with a paisa and a rupee to either side. They also have an amount for the lowest and the highest number that each rule words, wherever it stands, as in the paise or the lakhs.
 - `compare` counts any difference as a change, even in case or spacing.

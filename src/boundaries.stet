@@ -65,11 +65,18 @@ pub fn landmarks(grammar: Grammar) -> List<Amount> {
 // An Indian group has two digits, so this many counts show all that a rule does with one.
 const counts_per_rule = 100
 
-// The landmarks, every amount below two rupees, and amounts that use each rule's first counts.
-// They're in order.
+// After these, paise may be taken for more rupees, as in "One Hundred Twenty Five Paise".
+const round_sums = [100, 1_000, 100_000, 10_000_000]
+
+// The landmarks, every amount below two rupees, the round sums with every number of paise, and
+// amounts that use each rule's first counts. They're in order.
 pub fn samples(grammar: Grammar) -> List<Amount> {
   var candidates = landmarks(grammar).map(total => i128(total))
   for paise in 0..2 * paise_per_rupee { candidates.push(paise) }
+  for rupees in round_sums {
+    for paise in 1..paise_per_rupee { candidates.push(rupees * paise_per_rupee + paise) }
+  }
+
   for uses in coverage.uses_by_rule(grammar) {
     for total in first_counts(uses) { candidates.push(total) }
   }

@@ -108,7 +108,7 @@ test "compare lists the amounts whose wording would change" with scenarios {
 
 test "check lists missing and ambiguous wording" with scenarios {
   with_tool(() => {
-    expect run_command("check en") == CommandResult { stdout: "tried 1072 amounts: 0 withheld\n" }
+    expect run_command("check en") == CommandResult { stdout: "tried 1464 amounts: 0 withheld\n" }
 
     write_file("draft", english_text_with([
       ("[words]", "1,00,00,002 = rare\n2,00,00,000 = 1 crore\n[words]"),
@@ -173,7 +173,7 @@ test "check lists one word for two numbers, however far into a rule they are" wi
     ]))
     stdout = """
       ambiguous: 500.00 is "Rupees Five Hundred Only", but its wording could also mean 600.00
-      tried 1953 amounts: 2 withheld
+      tried 2345 amounts: 2 withheld
 
       """
     expect run_command("check draft") == CommandResult { exit_code: 1, stdout }
@@ -190,7 +190,7 @@ test "a report that lists just one thing exits with 1" with scenarios {
     write_file("draft", english_text_with([("14 = Fourteen", "")]))
     expect run_command("check draft") == CommandResult {
       exit_code: 1,
-      stdout: "missing: the word for 14\ntried 1072 amounts: 10 withheld\n",
+      stdout: "missing: the word for 14\ntried 1464 amounts: 14 withheld\n",
     }
   })
 }
@@ -488,7 +488,7 @@ test "check lists a placeholder as a missing word" with scenarios {
     write_file("draft", english_text_with([("Fourteen", "???")]))
     expect run_command("check draft") == CommandResult {
       exit_code: 1,
-      stdout: "missing: the word for 14\ntried 1072 amounts: 10 withheld\n",
+      stdout: "missing: the word for 14\ntried 1464 amounts: 14 withheld\n",
     }
   })
 }

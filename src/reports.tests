@@ -79,7 +79,7 @@ test "also rules add no amounts, and what only they lack isn't missing" {
   language =
     english_with([("[words]", "also 12 = dozen\nalso 144 = gross\n[words]\ngross = Gross")])
   expect compare(language) == Report { findings: [], summary: "compared 119 amounts: 0 changed" }
-  expect check(language) == Report { findings: [], summary: "tried 1072 amounts: 0 withheld" }
+  expect check(language) == Report { findings: [], summary: "tried 1464 amounts: 0 withheld" }
 }
 
 test "check finds an order that hides where a group ends" {
