@@ -1,7 +1,8 @@
 # Notes
 
 ## Open questions
-None.
+- Should `lakh = Lakh ?` be refused, or a `?` with an invisible character beside it? The ticket says that anything else is still a word, so both are printed. In rule 14, a word is taken to be the whole value of a `[words]` line.
+- Should U+070F and right-to-left dashes, such as U+05BE, count as direction marks? They aren't in the ticket's list, so reading still ignores them. But Unicode gives them a direction, so they could reorder a line in a viewer that takes its direction from the text.
 
 ## Rules that must always hold
 1. A phrase that's released reads back as exactly my amount, to the paisa, and as no other. That goes for one that `--omit` has shortened, too.

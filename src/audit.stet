@@ -26,7 +26,7 @@ pub spec fn passes(grammar: Grammar, line: Str) -> Bool {
 pub fn examine(grammar: Grammar, line: Str) -> Finding? {
   claim (result is none) == passes(grammar, line)
 
-  // Nothing in a line that passes, figures or words, can make it display in another order.
+  // A line that passes has no direction mark, in its figures or in its words.
   claim if result is none { not direction.has_mark(line) }
 
   (typed, some(phrase)) = line.cut('\t') else return :malformed

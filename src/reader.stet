@@ -26,7 +26,7 @@ spec fn is_sole_meaning(grammar: Grammar, letters: Str, amount: Amount) -> Bool 
     and every other: Amount { other == amount or not can_mean(grammar, letters, other) }
 }
 
-// A phrase means what its letters do, unless it may be displayed in another order.
+// A phrase means what its letters do, unless it has a direction mark.
 pub spec fn means_only(grammar: Grammar, phrase: Str, amount: Amount) -> Bool {
   not direction.has_mark(phrase) and is_sole_meaning(grammar, vocabulary.letters_of(phrase), amount)
 }
@@ -45,7 +45,7 @@ pub fn read_back(grammar: Grammar, phrase: Str) -> Reading uses nothing {
     is_true_reading(result, grammar, vocabulary.letters_of(phrase))
   }
 
-  // A phrase has a meaning only if it's displayed in the order in which it was read.
+  // A direction mark could have the words displayed as another amount, so they then mean none.
   claim if result is :exactly(_) | :ambiguous(_, _) { not direction.has_mark(phrase) }
 
   if direction.has_mark(phrase) { return :no_amount }
