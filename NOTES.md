@@ -1,24 +1,16 @@
 # Notes
 
-## Open questions
-- Should `lakh = Lakh ?` be refused, or a `?` with an invisible character beside it? The ticket says that anything else is still a word, so both are printed. In rule 14, a word is taken to be the whole value of a `[words]` line.
-- Should U+070F and right-to-left dashes, such as U+05BE, count as direction marks? They aren't in the ticket's list, so reading still ignores them. But Unicode gives them a direction, so they could reorder a line in a viewer that takes its direction from the text.
-
 ## Rules that must always hold
 1. A phrase that's released reads back as exactly my amount, to the paisa, and as no other. That goes for one that `--omit` has shortened, too.
 2. If my language lacks a word that a phrase needs, I get no phrase. The gap is never skipped, or filled from another language.
 3. Two different amounts never get the same released wording in one language.
 4. The amount that's spelled is the one that I typed. It's never rounded or guessed at.
 5. If a phrase has all its words and only one meaning, I get it, whatever else is wrong with the grammar's words.
-6. If I misspell, blank or delete any one ordinary word of the English grammar, `compare` lists a change.
-7. Every word that any receipt can carry is in at least one amount that `check` tries, and in one that `compare` tries.
-8. `audit` passes a line exactly when its words can mean its figures and no other amount. So whatever `spell` prints passes, by the same grammar.
-9. An `also` line never changes or supplies a printed phrase. At most it has one withheld, or lets one that `--omit` has shortened read back.
-10. Without `--omit`, the supplied grammars spell every amount exactly as they would without their `also` lines.
-11. Without `--omit`, `spell` prints the usual phrase, with every word and space that the grammar gives it.
-12. A phrase that's printed with `--omit` is the usual one less those words. No other word is added, changed or moved.
-13. A phrase with a mark that changes the direction of text means no amount. `audit` never passes a line that has one.
-14. No released phrase has a `#`, an `=`, or a word made only of question marks and straight quotes.
+6. `check` and `compare` each try an amount for every word that any receipt can carry. So if I misspell, blank or delete any one ordinary word of the English grammar, `compare` lists a change.
+7. `audit` passes a line exactly when its words can mean its figures and no other amount. So whatever `spell` prints passes, by the same grammar.
+8. A printed phrase has just the words and spaces that the grammar's ordinary lines give it, in their order. `--omit` takes out only the words that I name, and spaces beside them. An `also` line can at most have a phrase withheld, or let a shortened one read back. Without `--omit`, those in the supplied grammars have none withheld.
+9. A phrase with any of the twelve direction marks that README.md lists means no amount. `audit` never passes a line that has one of the twelve.
+10. No released phrase has a `#`, an `=`, or a word made only of question marks and straight quotes. A word is the whole value of a `[words]` line.
 
 ## Other rules
 - One language is one grammar file. Two files, or two versions of one file, aren't checked against each other.
@@ -31,7 +23,7 @@
 - A line of `spell`'s input that isn't an amount, even a blank one, is reported, and the other lines are still spelled.
 - An irregular form doesn't cancel its number's regular wording, which `read` still accepts and no other amount may use.
 - A malformed line makes the whole grammar unusable. A missing word or rule stops only the phrases that need it.
-- A word can't be invisible, or hold control characters or marks that change the direction of text.
+- A word can't be invisible, or hold a control character or any of the twelve direction marks.
 - The spaces in a placeholder may be of any kind, such as tabs and no-break spaces. Its question marks and quotes are only the ASCII ones.
 - Any script's comma is a comma, and a minus sign is a dash. Unicode's formatting characters and blank symbols, such as the empty braille cell, count as invisible.
 - A Malayalam chillu or a Bengali khanda ta counts as its consonant with a virama, which is how older text encodes it.
