@@ -1,21 +1,20 @@
 // The amounts at which wording is likeliest to go wrong.
 import ./amount { Amount, max_amount, paise_per_rupee }
-import ./coverage { Uses }
-import ./grammar { Grammar }
+import ./needs { Needs, Uses }
 import ./smallest
 
 // Each power of ten in rupees and each number at which one of the grammar's rules starts or stops,
 // with the amounts that are a paisa and a rupee to either side. A rule may not be for rupees at
 // all, so there's also an amount for the lowest and the highest number that it words. They're in
 // order.
-pub fn grouping_boundaries(grammar: Grammar) -> List<Amount> {
+pub fn grouping_boundaries(needs: Needs) -> List<Amount> {
   var edges: List<i128> = [0], power = i128(1)
   while power <= max_amount {
     edges.push(power)
     power *= 10
   }
 
-  for form in grammar.forms {
+  for form in needs.grammar.forms {
     for rule in form.rules {
       edges.extend([i128(rule.numbers.low), i128(rule.numbers.high) + 1])
     }
@@ -28,9 +27,7 @@ pub fn grouping_boundaries(grammar: Grammar) -> List<Amount> {
     }
   }
 
-  for uses in coverage.uses_by_rule(grammar) {
-    candidates.extend([lowest_use(uses), highest_use(uses)])
-  }
+  for uses in needs.uses_by_rule() { candidates.extend([lowest_use(uses), highest_use(uses)]) }
 
   amounts_among(candidates)
 }
@@ -57,8 +54,8 @@ fn highest_use(uses: Uses) -> Amount {
 
 // The grouping boundaries, and the smallest amount that calls for each word, or for each word or
 // rule that's missing. They're in order.
-pub fn landmarks(grammar: Grammar) -> List<Amount> {
-  amounts = grouping_boundaries(grammar) + smallest.for_words_and_gaps(grammar)
+pub fn landmarks(needs: Needs) -> List<Amount> {
+  amounts = grouping_boundaries(needs) + smallest.for_words_and_gaps(needs)
   amounts_among(amounts.map(total => i128(total)))
 }
 
@@ -70,14 +67,14 @@ const round_sums = [100, 1_000, 100_000, 10_000_000]
 
 // The landmarks, every amount below two rupees, the round sums with every number of paise, and
 // amounts that use each rule's first counts. They're in order.
-pub fn samples(grammar: Grammar) -> List<Amount> {
-  var candidates = landmarks(grammar).map(total => i128(total))
+pub fn samples(needs: Needs) -> List<Amount> {
+  var candidates = landmarks(needs).map(total => i128(total))
   for paise in 0..2 * paise_per_rupee { candidates.push(paise) }
   for rupees in round_sums {
     for paise in 1..paise_per_rupee { candidates.push(rupees * paise_per_rupee + paise) }
   }
 
-  for uses in coverage.uses_by_rule(grammar) {
+  for uses in needs.uses_by_rule() {
     for total in first_counts(uses) { candidates.push(total) }
   }
 

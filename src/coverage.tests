@@ -1,15 +1,15 @@
 import ./samples { english, english_with }
 
 fn described_gaps(changes: [(Str, Str)]) -> List<Text> {
-  gaps(english_with(changes)).map(gap => gap.description())
+  gaps(Needs.of(english_with(changes))).map(gap => gap.description())
 }
 
 test "a complete grammar has no gaps, and each word that's taken out is its only one" {
-  expect gaps(english()).is_empty()
+  expect gaps(Needs.of(english())).is_empty()
   for key in english().words.keys() {
     var language = english()
     _ = language.words.swap_remove(key)
-    expect gaps(language) == [:word(key)]
+    expect gaps(Needs.of(language)) == [:word(key)]
   }
 }
 

@@ -5,6 +5,7 @@ import ./boundaries
 import ./coverage
 import ./grammar { Grammar }
 import ./grammar_file
+import ./needs { Needs }
 import ./patterns
 import ./reader { read_back }
 import ./release { Withheld, release }
@@ -72,7 +73,7 @@ type Outcome = released | ambiguous | incomplete
 fn check_release(sketch: Sketch) -> List<Outcome> {
   language = grammar_file.parse(sketch.source())
   meanings = meanings_in(sketch)
-  gaps = coverage.gaps(language)
+  gaps = coverage.gaps(Needs.of(language))
   every_amount().map(total => {
     [phrase] = sketch.phrases(:written, total / 100, total % 100) else {
       expect release(language, total) fails reason and is_listed(reason, gaps)
@@ -188,9 +189,9 @@ test "also lines change no phrase and fill no gap, though they may have one with
 test "also lines add no gaps, and no amounts to try" (seed: u64) {
   plain = grammar_file.parse(Sketch(seed, plain_letters).source())
   wider = grammar_file.parse(Sketch.with_also_lines(seed, plain_letters).source())
-  expect coverage.gaps(wider) == coverage.gaps(plain)
-  expect boundaries.landmarks(wider) == boundaries.landmarks(plain)
-  expect boundaries.samples(wider) == boundaries.samples(plain)
+  expect coverage.gaps(Needs.of(wider)) == coverage.gaps(Needs.of(plain))
+  expect boundaries.landmarks(Needs.of(wider)) == boundaries.landmarks(Needs.of(plain))
+  expect boundaries.samples(Needs.of(wider)) == boundaries.samples(Needs.of(plain))
 }
 
 fn steps_for(sketch: Sketch, amounts: [Amount]) -> List<Step> {
@@ -199,7 +200,8 @@ fn steps_for(sketch: Sketch, amounts: [Amount]) -> List<Step> {
 
 test "the boundaries reach the lowest and the highest number that each rule words" (seed: u64) {
   sketch = Sketch(seed, plain_letters)
-  reached = steps_for(sketch, boundaries.grouping_boundaries(grammar_file.parse(sketch.source())))
+  reached =
+    steps_for(sketch, boundaries.grouping_boundaries(Needs.of(grammar_file.parse(sketch.source()))))
   for _, steps in steps_for(sketch, every_amount()).group_by(step => (step.form, step.numbers)) {
     by_number = steps.sorted_by(step => step.number)
     expect reached.has(by_number[0]) and reached.has(by_number[by_number.size - 1])
@@ -213,7 +215,7 @@ fn kind_of(step: Step) -> (Int, (Int, Int), Int, Bool) {
 
 test "the samples reach each pattern with each count that any amount gives it" (seed: u64) {
   sketch = Sketch(seed, plain_letters)
-  samples = boundaries.samples(grammar_file.parse(sketch.source()))
+  samples = boundaries.samples(Needs.of(grammar_file.parse(sketch.source())))
   reached = Set.of(steps_for(sketch, samples).map(kind_of))
   for step in steps_for(sketch, every_amount()) { expect reached.has(kind_of(step)) }
 }
@@ -246,7 +248,7 @@ fn is_in_gap(need: Need, gap: coverage.Gap) -> Bool {
 fn amounts_to_try(sketch: Sketch, language: Grammar) -> List<Amount> {
   first = first_needs(sketch)
   for_words = language.words.filter_map((key, _) => some(try first.get(:word(key))))
-  for_gaps = coverage.gaps(language).map(gap => {
+  for_gaps = coverage.gaps(Needs.of(language)).map(gap => {
     lacking = first.filter_map((need, total) => if is_in_gap(need, gap) { total } else { none })
     lacking.min() else panic("some amount lacks what's listed as missing")
   })
@@ -257,7 +259,7 @@ fn amounts_to_try(sketch: Sketch, language: Grammar) -> List<Amount> {
 test "compare tries the boundaries and the smallest amount for each word and gap" (seed: u64) {
   sketch = Sketch(seed, plain_letters)
   language = grammar_file.parse(sketch.source())
-  wanted = boundaries.grouping_boundaries(language) + amounts_to_try(sketch, language)
+  wanted = boundaries.grouping_boundaries(Needs.of(language)) + amounts_to_try(sketch, language)
 
   // No sketch is English, so each amount that's tried is a finding.
   tried = reports.compare(language).findings.map(finding => amount.from_figures(finding.lines()[0]))
@@ -267,12 +269,12 @@ test "compare tries the boundaries and the smallest amount for each word and gap
 test "check tries the smallest amount for each word and gap, once and in order" (seed: u64) {
   sketch = Sketch(seed, plain_letters)
   language = grammar_file.parse(sketch.source())
-  tried = boundaries.samples(language)
+  tried = boundaries.samples(Needs.of(language))
   expect tried == Set.of(tried + amounts_to_try(sketch, language)).keys().sorted()
 }
 
 test "check tries each round sum with every number of paise, whatever the grammar" (seed: u64) {
-  tried = boundaries.samples(grammar_file.parse(Sketch(seed, plain_letters).source()))
+  tried = boundaries.samples(Needs.of(grammar_file.parse(Sketch(seed, plain_letters).source())))
   for rupees in [100, 1_000, 100_000, 10_000_000] {
     for paise in 1..=99 {
       expect tried.count(total => total == rupees * 100 + paise) == 1

@@ -1,6 +1,7 @@
 import ./coverage
 import ./grammar_file
 import ./legacy { Legacy, Split }
+import ./needs { Needs }
 import ./samples { english, english_text, english_with }
 
 test "a sound grammar releases every amount" (total: Amount) {
@@ -31,14 +32,14 @@ test "an also spelling withholds only the amount whose phrase it gives a second 
 test "an also spelling is read, but never printed in place of a missing word" {
   language = english_with([("\nlakh = Lakh\n", "\nalso lakh = Lac\n")])
   expect release(language, 10_000_000) fails :missing_word("lakh")
-  expect coverage.gaps(language) == [:word("lakh")]
+  expect coverage.gaps(Needs.of(language)) == [:word("lakh")]
   expect read_back(language, "Rupees One Lac Only") == :exactly(10_000_000)
 }
 
 test "an also rule is read, but never printed in place of a missing rule" {
   language = english_with([("\n1,000..99,999 by", "\nalso 1,000..99,999 by")])
   expect release(language, 150_000) fails :missing_rule("number", 1_500)
-  expect coverage.gaps(language).map(gap => gap.description())
+  expect coverage.gaps(Needs.of(language)).map(gap => gap.description())
     == ["a rule in [number] for 1000..99999"]
   expect read_back(language, "Rupees Two Lakh One Thousand Only") == :exactly(20_100_000)
 }
@@ -111,7 +112,7 @@ test "a typo in a grammar is refused, or else causes no panic and no shared word
       for total in [0, 1, 100, 2_000, 2_100, 10_000, 10_000_000, amount.max_amount] {
         released = release(language, total) catch e {
           if e is :missing_word(_) | :missing_rule(_, _) {
-            expect not coverage.gaps(language).is_empty()
+            expect not coverage.gaps(Needs.of(language)).is_empty()
           } else {
             expect e is :ambiguous(_)
           }

@@ -4,6 +4,7 @@ import ./boundaries
 import ./coverage
 import ./grammar { Grammar }
 import ./legacy { Legacy }
+import ./needs { Needs }
 import ./release
 import ./vocabulary
 import ./writer
@@ -13,7 +14,7 @@ pub data Report { findings: List<Text>, summary: Text }
 // Lists the landmarks at which a receipt would change, if the grammar replaced the C module's fixed
 // pattern.
 pub fn compare(grammar: Grammar) -> Report {
-  amounts = boundaries.landmarks(grammar)
+  amounts = boundaries.landmarks(Needs.of(grammar))
   var findings = List<Text>()
   for total in amounts {
     before = Legacy.fixed_wording(total)
@@ -29,9 +30,10 @@ pub fn compare(grammar: Grammar) -> Report {
 
 // Lists all the wording that's missing, and the sample phrases that don't read back.
 pub fn check(grammar: Grammar) -> Report {
-  missing = coverage.gaps(grammar).map(gap => "missing: {gap.description()}")
+  needs = Needs.of(grammar)
+  missing = coverage.gaps(needs).map(gap => "missing: {gap.description()}")
 
-  amounts = boundaries.samples(grammar)
+  amounts = boundaries.samples(needs)
   var unclear = List<Text>(), listed = Set<Text>(), withheld = 0
   for total in amounts {
     _ = release.release(grammar, total) catch e {

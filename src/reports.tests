@@ -130,8 +130,9 @@ test "both try every word of a rule that has hundreds, wherever in an amount it'
   for number in 0..300 { added.add("\n{number}.own = <{number}>") }
   language = english_with([change, ("[words]", added)])
 
-  checked =
-    boundaries.samples(language).map(total => writer.draft(language, total).usual).join("\n")
+  checked = boundaries.samples(Needs.of(language))
+    .map(total => writer.draft(language, total).usual)
+    .join("\n")
   compared = compare(language).findings.join("\n")
   for phrases in [checked, compared] {
     for number in 1..300 { expect phrases.contains("<{number}>") }

@@ -1,8 +1,9 @@
 import ./grammar_file
 import ./samples { english, english_with }
+import ./grammar { Grammar }
 
 fn figures_for(grammar: Grammar, gap: Gap) -> Text? {
-  amount.figures(try Calls.of(grammar).for_gap(gap))
+  amount.figures(try for_gap(Needs.of(grammar), gap))
 }
 
 test "each English word first comes in the paise, or else in its own group" {
@@ -13,7 +14,7 @@ test "each English word first comes in the paise, or else in its own group" {
 
 test "a word that no amount calls for adds no amount" {
   spare = english_with([("[words]", "[words]\nmillion = Million\n21 = Blackjack\n014 = Odd")])
-  expect for_words_and_gaps(spare) == for_words_and_gaps(english())
+  expect for_words_and_gaps(Needs.of(spare)) == for_words_and_gaps(Needs.of(english()))
 }
 
 test "the place that's smallest for one number may not be for another" {
@@ -42,7 +43,7 @@ test "a gap that starts inside a rule is found at its own first number" {
     (`{count} crore`, `{count:own} crore`),
     ("[words]", "[own]\n1..499 = \{count:number}\n700.. = #.own\n[words]\n700.own = Many"),
   ])
-  expect coverage.gaps(language).map(gap => figures_for(language, gap))
+  expect coverage.gaps(Needs.of(language)).map(gap => figures_for(language, gap))
     == ["7,01,00,00,000.00", "5,00,00,00,000.00"]
 }
 
@@ -52,7 +53,7 @@ test "a run's word counts however a pattern calls for it" {
     language = english_with([
       (`100..999 by 100 = {count} hundred | {count} hundred {rest}`, "100..999 = #\n{rule}"),
     ])
-    expect coverage.gaps(language).has(run) and figures_for(language, run) == total
+    expect coverage.gaps(Needs.of(language)).has(run) and figures_for(language, run) == total
   }
 }
 
@@ -82,5 +83,5 @@ test "rules in falling order aren't followed again for each better place" {
   }
 
   language = english_with([("[number]", "{rules}0..1 = #\n[unused]")])
-  expect Calls.of(language).for_word("bit55") == 100 << 55
+  expect for_word(Needs.of(language), "bit55") == 100 << 55
 }
