@@ -1,4 +1,5 @@
-// The amounts at which wording is likeliest to go wrong.
+// Chooses the amounts that the reports try, which are those whose wording is likeliest to go wrong.
+// `compare` tries the `landmarks`, and `check` tries the `samples`, which include them.
 import ./amount { Amount, max_amount, paise_per_rupee }
 import ./needs { Needs, Uses }
 import ./smallest
@@ -27,29 +28,19 @@ pub fn grouping_boundaries(needs: Needs) -> List<Amount> {
     }
   }
 
-  for uses in needs.uses_by_rule() { candidates.extend([lowest_use(uses), highest_use(uses)]) }
+  for uses in needs.uses_by_rule() {
+    candidates.extend(amounts_at_ends(uses).map(total => i128(total)))
+  }
 
   amounts_among(candidates)
 }
 
-// The smallest of the amounts that have the rule's lowest number.
-fn lowest_use(uses: Uses) -> Amount {
-  ends = uses.map(use => {
-    (count, rest) = (use.block.counts.low, use.block.rests.low)
-    (use.number(count, rest), use.amount(count, rest))
-  })
-
-  ends.sorted()[0].1
-}
-
-// The smallest of those that have its highest.
-fn highest_use(uses: Uses) -> Amount {
-  ends = uses.map(use => {
-    (count, rest) = (use.block.counts.high, use.block.rests.high)
-    (-use.number(count, rest), use.amount(count, rest))
-  })
-
-  ends.sorted()[0].1
+// The smallest amount that these uses give the rule's lowest number, and the same for its highest.
+fn amounts_at_ends(uses: Uses) -> List<Amount> {
+  ends = uses.flat_map(use => use.ends())
+  lowest = ends.sorted_by(end => (end.number, end.amount))[0]
+  highest = ends.sorted_by(end => (-end.number, end.amount))[0]
+  [lowest.amount, highest.amount]
 }
 
 // The grouping boundaries, and the smallest amount that calls for each word, or for each word or

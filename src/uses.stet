@@ -52,11 +52,20 @@ pub fn Demand.uses_in(self, form: Form) -> List<(read Rule, Use)> {
 // Some numbers that a rule words, and where in an amount it does so.
 pub type Use { pub readonly block: Block, unit: Unit, position: Position }
 
-pub fn Use.number(self, count: Natural, rest: Natural) -> Natural { count * @unit + rest }
+fn Use.number(self, count: Natural, rest: Natural) -> Natural { count * @unit + rest }
 
 // The amount that has this count and rest at the rule's position.
 pub fn Use.amount(self, count: Natural, rest: Natural) -> Amount {
   @position.amount(@number(count, rest))
+}
+
+// The lowest or the highest of a use's numbers, and the amount that has it.
+pub data End { number: Natural, amount: Amount }
+
+pub fn Use.ends(self) -> List<End> {
+  [(@block.counts.low, @block.rests.low), (@block.counts.high, @block.rests.high)].map(
+    ((count, rest)) => End { number: @number(count, rest), amount: @amount(count, rest) }
+  )
 }
 
 // The counts with the lowest rest, or the rests with the lowest count.
