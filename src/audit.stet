@@ -35,7 +35,7 @@ pub fn examine(grammar: Grammar, line: Str) -> Finding? {
     :exactly(found) if found == total => none
     :exactly(found) => :differs(total, found)
     :ambiguous(a, b) => :ambiguous(a, b)
-    :no_amount if direction.has_mark(phrase) => :direction_mark
+    :direction_mark => :direction_mark
     :no_amount => {
       parts = unicode.words(phrase)
       unknown = parts.first_where(text => not is_known(grammar, text)) else return :unreadable

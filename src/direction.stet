@@ -1,5 +1,6 @@
-// The invisible marks that change the direction of text. With them, "One Hundred Nine" can be
-// displayed as "Nine Hundred One".
+// The twelve invisible marks that Unicode has for controlling the direction of text. With them,
+// "One Hundred Nine" can be displayed as "Nine Hundred One". Other characters that have a
+// direction, such as U+070F, don't count.
 
 const marks = [
   "\u{61c}",

@@ -1,6 +1,6 @@
 import unicode
 import ./audit
-import ./samples { english_with }
+import ./samples { english, english_with }
 import ./vocabulary { Word }
 
 test "the marks are exactly the characters that Unicode says control direction" {
@@ -22,6 +22,10 @@ test "audit lists any mark in a phrase before its other faults, and one in the f
         == if at < 2 { :malformed } else { :direction_mark }
     }
   }
+}
+
+test "a character that only has a direction isn't a mark" {
+  expect audit.examine(english(), "109\t\u{70f}One \u{70f}Hundred \u{70f}Nine") is none
 }
 
 test "no word has a mark, so none can have a phrase withheld" {

@@ -5,7 +5,6 @@ import io
 import system
 import ./amount { figures }
 import ./audit
-import ./direction
 import ./grammar { Grammar }
 import ./grammar_file
 import ./reader
@@ -225,8 +224,7 @@ fn read_phrase(grammar: Grammar, phrase: Str) -> Bool {
   match reading {
     :exactly(total) => Console.print(figures(total))
     :ambiguous(a, b) => complain("the phrase could mean {figures(a)} or {figures(b)}")
-    :no_amount if direction.has_mark(phrase) =>
-      complain("the phrase has a mark that changes the direction of text")
+    :direction_mark => complain("the phrase has a mark that changes the direction of text")
     :no_amount => complain("the phrase isn't an amount in this grammar")
   }
 

@@ -12,6 +12,7 @@ import ./spans { Block, Span, Unit, is_in_block }
 import ./vocabulary { Place, Word }
 
 pub type Reading =
+  | direction_mark  // its words could be displayed as another amount, so they aren't read
   | no_amount
   | exactly(Amount)
   | ambiguous(Amount, Amount)  // two of its amounts, of which there may be more
@@ -34,6 +35,7 @@ pub spec fn means_only(grammar: Grammar, phrase: Str, amount: Amount) -> Bool {
 // No meaning is missed, and none is made up.
 pub spec fn is_true_reading(reading: Reading, grammar: Grammar, letters: Str) -> Bool {
   match reading {
+    :direction_mark => false
     :no_amount => every amount: Amount { not can_mean(grammar, letters, amount) }
     :exactly(amount) => is_sole_meaning(grammar, letters, amount)
     :ambiguous(a, b) => a < b and can_mean(grammar, letters, a) and can_mean(grammar, letters, b)
@@ -41,14 +43,10 @@ pub spec fn is_true_reading(reading: Reading, grammar: Grammar, letters: Str) ->
 }
 
 pub fn read_back(grammar: Grammar, phrase: Str) -> Reading uses nothing {
-  claim if not direction.has_mark(phrase) {
-    is_true_reading(result, grammar, vocabulary.letters_of(phrase))
-  }
+  claim (result is :direction_mark) == direction.has_mark(phrase)
+  claim result is :direction_mark or is_true_reading(result, grammar, vocabulary.letters_of(phrase))
 
-  // A direction mark could have the words displayed as another amount, so they then mean none.
-  claim if result is :exactly(_) | :ambiguous(_, _) { not direction.has_mark(phrase) }
-
-  if direction.has_mark(phrase) { return :no_amount }
+  if direction.has_mark(phrase) { return :direction_mark }
   read_letters(grammar, vocabulary.letters_of(phrase))
 }
 

@@ -76,7 +76,7 @@ fn release_phrase(grammar: Grammar, amount: Amount, take phrase: Text) -> Releas
     :exactly(found) => fail Withheld.misread(found)
     :ambiguous(first, second) =>
       fail Withheld.ambiguous(if first == amount { second } else { first })
-    :no_amount => fail Withheld.unreadable
+    :no_amount | :direction_mark => fail Withheld.unreadable
   }
 }
 
