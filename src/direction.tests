@@ -29,5 +29,5 @@ test "a character that only has a direction isn't a mark" {
 }
 
 test "no word has a mark, so none can have a phrase withheld" {
-  expect Word.of("One{each(marks)}") is none
+  expect Word.parse("One{each(marks)}") fails :unprintable
 }

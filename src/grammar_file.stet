@@ -97,11 +97,13 @@ fn parse_also_words(section: Section) -> List<AlsoWord> {
 
 fn parse_word(entry: Entry) -> Word? {
   if not patterns.is_key(entry.key) { fail bad(entry.line, "a key is made of a-z, 0-9, _ and .") }
-  if vocabulary.has_stray_syntax(entry.value) { fail bad(entry.line, "a word can't hold # or =") }
-
-  // A word that hasn't been translated yet is missing.
-  if vocabulary.is_placeholder(entry.value) { return none }
-  Word.of(entry.value) else fail bad(entry.line, "a word has to be visible and safe to print")
+  Word.parse(entry.value) catch reason {
+    match reason {
+      :placeholder => return none  // A word that hasn't been translated yet is missing.
+      :stray_syntax => fail bad(entry.line, "a word can't hold # or =")
+      :unprintable => fail bad(entry.line, "a word has to be visible and safe to print")
+    }
+  }
 }
 
 // The lines of [amount], and what each one's pattern has to say.

@@ -24,7 +24,21 @@ test "any run of question marks, straight quotes and spaces is the same as a bla
 }
 
 test "anything else is still a word, as it stands" {
-  text = each("₹", "&", "/-", "TODO", "Lakh?", "Lakh ?", `"Lakh"`, "l'un", "“”", "？", "?!", "?-?")
+  text = each(
+    "₹",
+    "&",
+    "/-",
+    "TODO",
+    "Lakh?",
+    "Lakh ?",
+    `"Lakh"`,
+    "l'un",
+    "“”",
+    "？",
+    "?!",
+    "?-?",
+    "?\u{200b}",
+  )
   expect english_with([("\nlakh = Lakh", "\nlakh = {text}")]).words.get("lakh")?.text == text
 }
 

@@ -56,9 +56,7 @@ test "an irregular form can't take another number's regular wording" {
 
 test "a grammar whose words are all the same is read without listing every meaning" {
   var language = english()
-  for key in language.words.keys() {
-    language.words[key] = vocabulary.Word.of("la") else panic("it's a valid word")
-  }
+  for key in language.words.keys() { language.words[key] = vocabulary.Word.parse("la") }
 
   expect read_back(language, "la ".repeat(30)) is :ambiguous(_, _)
 }

@@ -14,16 +14,23 @@ pub type Word {
 pub fn has_stray_syntax(text: Str) -> Bool { text.has('#') or text.has('=') }
 
 // What a translator leaves for a word that's still to come: nothing, or the likes of ? and "".
-pub fn is_placeholder(text: Str) -> Bool {
+fn is_placeholder(text: Str) -> Bool {
   text.char_list().all(c => c is '?' | '"' | '\'' or c.is_space())
 }
 
-// Returns none for a placeholder or stray syntax, and for text that's invisible or could move other
-// text around on a receipt.
-pub fn Word.of(text: Str) -> Word? {
-  if is_placeholder(text) or has_stray_syntax(text) { return none }
+pub type NotAWord =
+  | stray_syntax
+  | placeholder
+  | unprintable  // it's invisible, or could move other text around on a receipt
+
+pub fn Word.parse(text: Str) -> Word {
+  if has_stray_syntax(text) { fail NotAWord.stray_syntax }
+  if is_placeholder(text) { fail NotAWord.placeholder }
   letters = letters_of(text)
-  if letters.is_empty() or text.char_list().any(c => c.is_unsafe_to_print()) { return none }
+  if letters.is_empty() or text.char_list().any(c => c.is_unsafe_to_print()) {
+    fail NotAWord.unprintable
+  }
+
   (fixed_letters, _) = unicode.split_suffix_where(letters, is_movable_mark)
   Word { text, letters, fixed_letters }
 }

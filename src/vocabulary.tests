@@ -1,12 +1,10 @@
-fn word(text: Str) -> Word { Word.of(text) else panic("the test's word is valid") }
-
 test "a phrase is made of words, and a missing one stops it" {
   var words: Vocabulary = Map()
-  words["1"] = word("एक")
+  words["1"] = Word.parse("एक")
   tokens: List<Token> = [:key("1"), :separator(" "), :key("lakh")]
   expect assemble(words, tokens) fails MissingWord { key: "lakh" }
 
-  words["lakh"] = word("लाख")
+  words["lakh"] = Word.parse("लाख")
   expect assemble(words, tokens) == "एक लाख"
 }
 
@@ -52,9 +50,9 @@ fn reads_back(words: [Word], phrase: Str) -> Bool {
 
 test "joined words read back, whatever character is beside a mark" {
   set_time_limit(120s)
-  mark = word(each("\u{93c}", "\u{301}", "\u{345}"))
+  mark = Word.parse(each("\u{93c}", "\u{301}", "\u{345}"))
   for c in characters() {
-    other = Word.of("{c}") else continue
+    other = Word.parse("{c}") catch _ { continue }
     for (first, second) in [(mark, other), (other, mark)] {
       phrase = first.text + second.text
       expect reads_back([first, second], phrase)
@@ -65,7 +63,7 @@ test "joined words read back, whatever character is beside a mark" {
 
 fn check_is_ignored(c: Char) {
   expect letters_of("six{c}ty") == "sixty"
-  expect Word.of("{c}") is none
+  expect Word.parse("{c}") fails
 }
 
 test "whatever Unicode calls a space, a dash, invisible or formatting is ignored" {
@@ -102,10 +100,11 @@ test "a symbol that prints as a blank or a dash counts as one" {
 test "vowel signs tell words apart" { expect letters_of("रुपया") != letters_of("रुपये") }
 
 test "a word has to be visible, and safe to print" {
-  for text in ["", "-", "\u{200b}", "\u{fffb}", "one\ttwo", "\u{202e}one"] {
-    expect Word.of(text) is none
+  expect Word.parse("") fails :placeholder
+  for text in ["-", "\u{200b}", "\u{fffb}", "one\ttwo", "\u{202e}one"] {
+    expect Word.parse(text) fails :unprintable
   }
 
   // Indian scripts need the joiners.
-  expect Word.of("र्\u{200d}य") is not none
+  expect Word.parse("र्\u{200d}य") succeeds
 }
