@@ -4,8 +4,9 @@ import unicode
 import ./amount { Amount, figures }
 import ./direction
 import ./grammar { Grammar }
+import ./letters { letters_of }
 import ./reader { means_only, read_back }
-import ./vocabulary { Place, letters_of }
+import ./vocabulary { Place }
 
 pub type Finding =
   | malformed

@@ -7,6 +7,7 @@ part proofs/reader
 import ./amount { Amount, Natural }
 import ./direction
 import ./grammar { Form, Grammar, Rule }
+import ./letters { letters_of }
 import ./patterns { FormId, Piece, has_role }
 import ./spans { Block, Span, Unit, is_in_block }
 import ./vocabulary { Place, Word }
@@ -29,7 +30,7 @@ spec fn is_sole_meaning(grammar: Grammar, letters: Str, amount: Amount) -> Bool 
 
 // A phrase means what its letters do, unless it has a direction mark.
 pub spec fn means_only(grammar: Grammar, phrase: Str, amount: Amount) -> Bool {
-  not direction.has_mark(phrase) and is_sole_meaning(grammar, vocabulary.letters_of(phrase), amount)
+  not direction.has_mark(phrase) and is_sole_meaning(grammar, letters_of(phrase), amount)
 }
 
 // No meaning is missed, and none is made up.
@@ -44,10 +45,10 @@ pub spec fn is_true_reading(reading: Reading, grammar: Grammar, letters: Str) ->
 
 pub fn read_back(grammar: Grammar, phrase: Str) -> Reading uses nothing {
   claim (result is :direction_mark) == direction.has_mark(phrase)
-  claim result is :direction_mark or is_true_reading(result, grammar, vocabulary.letters_of(phrase))
+  claim result is :direction_mark or is_true_reading(result, grammar, letters_of(phrase))
 
   if direction.has_mark(phrase) { return :direction_mark }
-  read_letters(grammar, vocabulary.letters_of(phrase))
+  read_letters(grammar, letters_of(phrase))
 }
 
 fn read_letters(grammar: Grammar, letters: Str) -> Reading {

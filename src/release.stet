@@ -2,8 +2,9 @@
 // every phrase is read back first.
 import ./amount { Amount, Natural, figures }
 import ./grammar { Grammar }
+import ./letters { letters_of }
 import ./reader { means_only, read_back }
-import ./vocabulary { has_stray_syntax, letters_of }
+import ./vocabulary { has_stray_syntax }
 import ./writer
 
 pub type Released {

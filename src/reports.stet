@@ -4,9 +4,9 @@ import ./boundaries
 import ./coverage
 import ./grammar { Grammar }
 import ./legacy { Legacy }
+import ./letters { letters_of }
 import ./needs { Needs }
 import ./release
-import ./vocabulary
 import ./writer
 
 pub data Report { findings: List<Text>, summary: Text }
@@ -46,7 +46,7 @@ pub fn check(grammar: Grammar) -> Report {
 
       // Amounts that share a phrase are one finding.
       draft = writer.draft(grammar, total) catch _ { panic("this phrase was just written") }
-      if listed.add(vocabulary.letters_of(draft.usual)) {
+      if listed.add(letters_of(draft.usual)) {
         unclear.push("{label}: {figures(total)} is \"{draft.usual}\", but {e.reason()}")
       }
     }

@@ -27,7 +27,7 @@ test "compare counts a word in capitals as a change" {
 
 test "compare counts every difference that reading ignores as a change" {
   word = each("lakh", "La kh", "La-kh", "Lakh,", "La\u{ad}kh", "\u{ff2c}akh")
-  expect vocabulary.letters_of(word) == vocabulary.letters_of("Lakh")
+  expect letters_of(word) == letters_of("Lakh")
   expect compare(english_with([("lakh = Lakh", "lakh = {word}")])).findings.first()
     == "1,00,000.00\n  old: Rupees One Lakh Only\n  new: Rupees One {word} Only"
 }

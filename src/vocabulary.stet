@@ -1,5 +1,5 @@
 // One language's words, and the only place where they're put together into a phrase.
-import unicode
+import ./letters { letters_after, letters_of, without_movable_end }
 
 pub type Word {
   pub readonly text: Text,
@@ -31,15 +31,7 @@ pub fn Word.parse(text: Str) -> Word {
     fail NotAWord.unprintable
   }
 
-  (fixed_letters, _) = unicode.split_suffix_where(letters, is_movable_mark)
-  Word { text, letters, fixed_letters }
-}
-
-const iota_subscript: Char = '\u{345}'
-
-// Unicode sorts a run of marks such as the nukta and the virama, with the iota subscript last.
-fn is_movable_mark(c: Char) -> Bool {
-  c == iota_subscript or not unicode.nfd("{iota_subscript}{c}").starts_with("{iota_subscript}")
+  Word { text, letters, fixed_letters: without_movable_end(letters) }
 }
 
 // How far a phrase's letters have been read.
@@ -58,7 +50,7 @@ pub inline fn Word.end_in(self, letters: Str, start: Place) -> Place? {
   if not begins_with(unread, @fixed_letters) { return none }
   if start is :at(offset) and unread.starts_with(@letters) { return :at(offset + @letters.size) }
 
-  others = try @picked_out_of(try unread.utf8())
+  others = try letters_after(@letters, try unread.utf8())
   if others.is_empty() { :at(letters.size) } else { :left_over(others) }
 }
 
@@ -66,72 +58,6 @@ pub inline fn Word.end_in(self, letters: Str, start: Place) -> Place? {
 fn begins_with(letters: [u8], prefix: [u8]) -> Bool {
   last = prefix.last() else return true
   letters.get(prefix.size - 1) == last and letters.starts_with(prefix)
-}
-
-// If the next word begins with a mark, that may have been sorted in among this word's own. Returns
-// the letters without this word's, if putting it in front of them would give the same wording.
-fn Word.picked_out_of(self, letters: Str) -> Text? {
-  var others: Text = letters
-  for c in @letters.chars {
-    (before, after) = others.cut_text("{c}")
-    others = before + try after
-  }
-
-  if unicode.nfd(@letters + others) == letters { others } else { none }
-}
-
-// Reduces text to what tells one wording from another. Case, spaces, dashes, commas, invisible
-// characters and the way that a letter is encoded don't.
-pub fn letters_of(text: Str) -> Text {
-  var letters = ""
-  for c in unicode.fold_full(unicode.nfkd(text)).chars {
-    if is_separator(c) or is_invisible(c) { continue }
-    if standard_spelling(c) is some(other) { letters.add(other) } else { letters.push_char(c) }
-  }
-
-  // What was dropped may have kept two marks from being put in their standard order.
-  unicode.nfd(letters)
-}
-
-fn is_separator(c: Char) -> Bool { c.is_space() or is_dash(c) or is_comma(c) }
-
-// Unicode doesn't file the swung dash or the minus sign with its dashes.
-fn is_dash(c: Char) -> Bool {
-  unicode.category(c) == :dash_punctuation or c is '\u{2053}' | '\u{2212}'
-}
-
-// The commas of every script, as they are after NFKD.
-fn is_comma(c: Char) -> Bool {
-  c is ',' | '\u{55d}' | '\u{60c}' | '\u{7f8}' | '\u{1363}' | '\u{1802}' | '\u{1808}' | '\u{2e32}'
-    | '\u{2e34}' | '\u{2e41}' | '\u{2e49}' | '\u{2e4c}' | '\u{3001}' | '\u{a4fe}' | '\u{a60d}'
-    | '\u{a6f5}' | '\u{1144d}' | '\u{1145a}' | '\u{16e97}' | '\u{1da87}'
-}
-
-// Unicode files the blank braille cell, the placeholder for an object and the null notehead as
-// symbols, but they print as nothing.
-fn is_invisible(c: Char) -> Bool {
-  unicode.is_default_ignorable(c)
-    or unicode.category(c) == :format
-    or c is '\u{2800}' | '\u{fffc}' | '\u{1d159}'
-}
-
-// The letters that have two encodings, even after they're normalized and folded.
-table standard_spelling(c: Char) -> Str? {
-  // Folding turns the subscript into this letter, which the next word's marks couldn't pass.
-  'ι'  => "\u{345}"
-
-  // Older text has a consonant, a virama and a joiner for the khanda ta and for each chillu.
-  'ৎ'  => "ত্"
-  'ൔ'  => "മ്"
-  'ൕ'  => "യ്"
-  'ൖ'  => "ഴ്"
-  'ൺ'  => "ണ്"
-  'ൻ'  => "ന്"
-  'ർ'  => "ര്"
-  'ൽ'  => "ല്"
-  'ൾ'  => "ള്"
-  'ൿ'  => "ക്"
-  else => none
 }
 
 // Words by their keys, such as "lakh" or "47". A key is never part of a phrase.
