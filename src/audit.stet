@@ -54,8 +54,9 @@ fn is_known(grammar: Grammar, text: Str) -> Bool {
   while waiting.pop() is some(place) {
     if place == :at(letters.size) { return true }
     if not seen.add(place) { continue }
-    waiting.append(grammar.words.filter_map((_, word) => word.end_in(letters, place)))
-    waiting.append(grammar.also_words.filter_map(also => also.word.end_in(letters, place)))
+    for spelling in grammar.words.spellings {
+      if spelling.word.end_in(letters, place) is some(end) { waiting.push(end) }
+    }
   }
 
   false

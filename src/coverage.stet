@@ -14,9 +14,10 @@ const max_listed_run = 100
 
 pub fn gaps(needs: Needs) -> List<Gap> {
   words = needs.grammar.words
+  keys = words.printed_keys()
   var found = Set<Gap>()
   for suffix, wanted in needs.counted_words {
-    present = words.filter_map((key, _) => some(Span.only(try count_in_key(key, suffix))))
+    present = keys.filter_map(key => some(Span.only(try count_in_key(key, suffix))))
     for counts in wanted.unmet(present) {
       if counts.high - counts.low >= max_listed_run {
         found.add(:counted_words(counts, suffix))
@@ -27,7 +28,7 @@ pub fn gaps(needs: Needs) -> List<Gap> {
   }
 
   for key, _ in needs.words {
-    if not words.has(key) { found.add(:word(key)) }
+    if not words.can_print(key) { found.add(:word(key)) }
   }
 
   for name, wanted in needs.forms {

@@ -1,4 +1,4 @@
-import ./samples { english, english_with }
+import ./samples { english, english_with, with_printed_word }
 
 fn described_gaps(changes: [(Str, Str)]) -> List<Text> {
   gaps(Needs.of(english_with(changes))).map(gap => gap.description())
@@ -6,9 +6,8 @@ fn described_gaps(changes: [(Str, Str)]) -> List<Text> {
 
 test "a complete grammar has no gaps, and each word that's taken out is its only one" {
   expect gaps(Needs.of(english())).is_empty()
-  for key in english().words.keys() {
-    var language = english()
-    _ = language.words.swap_remove(key)
+  for key in english().words.printed_keys() {
+    language = with_printed_word(english(), key, none)
     expect gaps(Needs.of(language)) == [:word(key)]
   }
 }

@@ -131,7 +131,7 @@ test "a shortened phrase is released just when it and the usual one mean the amo
     sketch = Sketch.with_also_lines(u64(seed), plain_letters)
     language = grammar_file.parse(sketch.source())
     meanings = meanings_in(sketch)
-    keys = language.words.keys().first_items(1 + seed % 6)
+    keys = language.words.printed_keys().first_items(1 + seed % 6)
     silent = sketch.with_silent_words(keys)
     for total in every_amount() {
       [usual] = sketch.phrases(:written, total / 100, total % 100) else {
@@ -247,7 +247,7 @@ fn is_in_gap(need: Need, gap: coverage.Gap) -> Bool {
 // The smallest amount for each of the grammar's words that's ever used, and for each of its gaps.
 fn amounts_to_try(sketch: Sketch, language: Grammar) -> List<Amount> {
   first = first_needs(sketch)
-  for_words = language.words.filter_map((key, _) => some(try first.get(:word(key))))
+  for_words = language.words.printed_keys().filter_map(key => some(try first.get(:word(key))))
   for_gaps = coverage.gaps(Needs.of(language)).map(gap => {
     lacking = first.filter_map((need, total) => if is_in_gap(need, gap) { total } else { none })
     lacking.min() else panic("some amount lacks what's listed as missing")
@@ -290,7 +290,7 @@ test "each kind of also line often gives a sketch wordings that it wouldn't othe
     plain = grammar_file.parse(Sketch(u64(seed), plain_letters).source())
     wider = grammar_file.parse(sketch.source())
     meanings = meanings_in(sketch)
-    words += Int(misses_any(Grammar { ..wider, also_words: [] }, meanings))
+    words += Int(misses_any(Grammar { ..wider, words: plain.words }, meanings))
     patterns_read += Int(misses_any(Grammar { ..wider, amounts: plain.amounts }, meanings))
     rules += Int(misses_any(Grammar { ..wider, forms: plain.forms }, meanings))
   }

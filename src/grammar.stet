@@ -3,7 +3,7 @@
 import ./amount { Natural }
 import ./patterns { FormId, Pattern, says, says_nothing_twice }
 import ./spans { Block, Span, Unit, is_in_block }
-import ./vocabulary { AlsoWord, Vocabulary }
+import ./vocabulary { Vocabulary }
 
 // Words each of its numbers as `count * unit + rest`. Its patterns say whatever varies, once.
 pub data Rule { numbers: Span, unit: Unit, without_rest: Pattern, with_rest: Pattern }
@@ -83,4 +83,4 @@ pub type Forms = List<Form>
   }
 
 // The unit of `amounts` is the rupee, so its count is the rupees and its rest is the paise.
-pub data Grammar { words: Vocabulary, also_words: List<AlsoWord>, amounts: Form, forms: Forms }
+pub data Grammar { words: Vocabulary, amounts: Form, forms: Forms }

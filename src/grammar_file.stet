@@ -5,7 +5,7 @@ import ./amount { Natural, paise_per_rupee }
 import ./grammar { Form, Grammar, Rule }
 import ./patterns { FormId, Mistake, Pattern, Role, Scope }
 import ./spans { Span, Unit }
-import ./vocabulary { AlsoWord, Vocabulary, Word }
+import ./vocabulary { Spelling, Vocabulary, Word }
 
 pub data BadGrammar { line: Int?, message: Text }
 
@@ -27,10 +27,8 @@ pub fn parse(text: Str) -> Grammar {
   var forms = List<Form>()
   for id, section in form_sections { forms.push(parse_form(section, id, form_names)) }
 
-  words = section_named(sections, "words")
   Grammar {
-    words: parse_words(words),
-    also_words: parse_also_words(words),
+    words: parse_words(section_named(sections, "words")),
     amounts: parse_amounts(section_named(sections, "amount"), form_names),
     forms,
   }
@@ -80,19 +78,19 @@ fn section_named(sections: [Section], name: Str) -> read Section {
 }
 
 fn parse_words(section: Section) -> Vocabulary {
-  var words: Vocabulary = Map(), keys = Set<Text>()
+  var words = Vocabulary(), keys = Set<Text>()
   for entry in section.entries {
     if not keys.add(entry.key) { fail bad(entry.line, "{entry.key} is repeated") }
-    if parse_word(entry) is some(word) { words[entry.key] = word }
+    word = parse_word(entry) else continue
+    words.add(Spelling { key: entry.key, word, is_printed: true })
+  }
+
+  for entry in section.also_entries {
+    word = parse_word(entry) else continue
+    words.add(Spelling { key: entry.key, word, is_printed: false })
   }
 
   words
-}
-
-fn parse_also_words(section: Section) -> List<AlsoWord> {
-  section.also_entries.filter_map(entry => {
-    some(AlsoWord { key: entry.key, word: try parse_word(entry) })
-  })
 }
 
 fn parse_word(entry: Entry) -> Word? {
@@ -149,6 +147,8 @@ fn parse_amounts(section: Section, form_names: [Text]) -> Form {
     }
   })
 
+  // A line for paise, or for both, changes only one of the two rules. The other is then a copy of
+  // an ordinary rule, which would add no meaning and only make reading slower.
   Form { name: "amount", rules, also_rules: also_rules.filter(rule => not rules.has(rule)) }
 }
 

@@ -2,7 +2,7 @@ import ./samples { english, english_text, english_with }
 
 test "a grammar has words, and a rule for each number" {
   language = english()
-  expect language.words.get("lakh")?.text == "Lakh"
+  expect language.words.printed("lakh")?.text == "Lakh"
   expect language.forms[0].rule_for(99_999)?.unit == 1_000
   expect language.forms[0].rule_for(100_000)?.unit == 100_000
 }
@@ -12,7 +12,7 @@ test "a file from Windows is the same grammar" {
 }
 
 test "a word that's left blank is missing" {
-  expect not english_with([("lakh = Lakh", "lakh =")]).words.has("lakh")
+  expect not english_with([("lakh = Lakh", "lakh =")]).words.can_print("lakh")
 }
 
 // Every command works from the parsed grammar alone, so none can tell the two apart.
@@ -39,7 +39,7 @@ test "anything else is still a word, as it stands" {
     "?-?",
     "?\u{200b}",
   )
-  expect english_with([("\nlakh = Lakh", "\nlakh = {text}")]).words.get("lakh")?.text == text
+  expect english_with([("\nlakh = Lakh", "\nlakh = {text}")]).words.printed("lakh")?.text == text
 }
 
 test "a mistake in the layout is reported with its line" {
@@ -110,16 +110,21 @@ test "a rule is refused if it could loop, lose part of a number or contradict an
 
 test "an also spelling may come first or repeat a key, and a blank one adds nothing" {
   language = english_with([("[words]", "[words]\nalso 1 = Ek\nalso 1 =\nalso   1 = A")])
-  expect language.words == english().words
-  expect language.also_words.filter(also => also.key == "1").map(also => also.word.text)
-    == ["Ek", "A"]
+  expect language.words.spellings.filter(spelling => spelling.is_printed)
+    == english().words.spellings.filter(spelling => spelling.is_printed)
+  expect language.words.spellings
+      .filter(spelling => spelling.key == "1")
+      .map(spelling => spelling.word.text)
+    == ["One", "Ek", "A"]
 }
 
 test "also is still a key like any other" {
   language = english_with([("[words]", "[words]\nalso = Too\nalso also = Plus\nalso.x = Besides")])
-  expect language.words.get("also")?.text == "Too"
-  expect language.words.get("also.x")?.text == "Besides"
-  expect language.also_words[0].key == "also" and language.also_words[0].word.text == "Plus"
+  expect language.words.printed("also")?.text == "Too"
+  expect language.words.printed("also.x")?.text == "Besides"
+  expect language.words.spellings.first_where(spelling => not spelling.is_printed) is some(also)
+    and also.key == "also"
+    and also.word.text == "Plus"
 }
 
 test "an also spelling has to be well formed" {

@@ -6,7 +6,7 @@ import ./legacy { Legacy }
 import ./reader { read_back }
 import ./release { Withheld, release }
 import ./reports
-import ./samples { english }
+import ./samples { english, with_printed_word }
 import ./speakers { in_hindi, in_tamil }
 import ./writer
 
@@ -104,9 +104,8 @@ test "each grammar releases any amount on any cheque" (total: Amount) { check_ch
 test "counting uses every word, so none can change unnoticed" {
   whole = grammar_file.parse(each(hindi, tamil))
   amounts = counting_amounts()
-  for key in whole.words.keys() {
-    var grammar = copy whole
-    _ = grammar.words.swap_remove(key)
+  for key in whole.words.printed_keys() {
+    grammar = with_printed_word(whole, key, none)
     expect any total in amounts { writer.draft(grammar, total) fails }
   }
 }

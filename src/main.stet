@@ -71,7 +71,7 @@ fn run(command: Command) -> Bool {
     command is :spell(named, typed, options)
       and amounts == typed
       and omitted == options.omitted_keys()
-      and (every key in omitted { not key.is_empty() and grammar.words.has(key) })
+      and (every key in omitted { not key.is_empty() and grammar.words.can_print(key) })
       and any load(file) returned loaded { identical(file, named) and identical(grammar, loaded) }
   }
 
@@ -117,13 +117,13 @@ fn SpellOptions.omitted_keys(self) -> List<Text> {
 }
 
 fn check_keys(grammar: Grammar, keys: [Text]) {
-  claim succeeds == every key in keys { not key.is_empty() and grammar.words.has(key) }
+  claim succeeds == every key in keys { not key.is_empty() and grammar.words.can_print(key) }
 
   var mistakes = List<Text>()
   for key in keys {
     if key.is_empty() {
       mistakes.push_unique("a key is empty")
-    } else if not grammar.words.has(key) {
+    } else if not grammar.words.can_print(key) {
       mistakes.push_unique("the grammar has no word for \"{key}\"")
     }
   }

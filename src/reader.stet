@@ -10,7 +10,7 @@ import ./grammar { Form, Grammar, Rule }
 import ./letters { letters_of }
 import ./patterns { FormId, Piece, has_role }
 import ./spans { Block, Span, Unit, is_in_block }
-import ./vocabulary { Place, Word }
+import ./vocabulary { Place, Spelling }
 
 pub type Reading =
   | direction_mark  // its words could be displayed as another amount, so they aren't read
@@ -126,10 +126,9 @@ spec fn Search.piece_fits(self, piece: Piece, number: Natural, start: Place, end
 
 // Whether they're any of the key's spellings.
 spec fn Search.key_fits(self, key: Str, start: Place, end: Place) -> Bool {
-  (@grammar.words.get(key) is some(word) and word.end_in(@letters, start) == end)
-    or any also in @grammar.also_words {
-      also.key == key and also.word.end_in(@letters, start) == end
-    }
+  any spelling in @grammar.words.spellings {
+    spelling.key == key and spelling.word.end_in(@letters, start) == end
+  }
 }
 
 // The letters from some start up to `end` can mean `value`.
@@ -330,12 +329,8 @@ fn Search.match_piece(
   match piece {
     :separator(_) => [Match { end: start, value: 0 }]
     :word(key) => @match_word(key, start)
-    :counted_word(suffix) => @grammar.words.filter_map(
-      (key, word) => @match_count(key, word, suffix, wanted, start)
-    )
-      + @grammar.also_words.filter_map(also => {
-        @match_count(also.key, also.word, suffix, wanted, start)
-      })
+    :counted_word(suffix) =>
+      @grammar.words.spellings.filter_map(spelling => @match_count(spelling, suffix, wanted, start))
     :slot(_, form) => {
       if memo.get((form, wanted, start)) is some(known) { return known }
       matches = @match_form(edit memo, @grammar.forms[form], wanted, start)
@@ -351,30 +346,14 @@ fn Search.match_word(self, key: Str, start: Place) -> List<Match> {
     if @key_fits(key, start, end) { has_match(result, end, 0) }
   }
 
-  var matches = List<Match>()
-  if @grammar.words.get(key)?.end_in(@letters, start) is some(end) {
-    matches.push(Match { end, value: 0 })
-  }
-
-  for also in @grammar.also_words {
-    if also.key == key and also.word.end_in(@letters, start) is some(end) {
-      matches.push(Match { end, value: 0 })
-    }
-  }
-
-  matches
+  @grammar.words.positions_of(key).filter_map(at => {
+    some(Match { end: try @grammar.words.spellings[at].word.end_in(@letters, start), value: 0 })
+  })
 }
 
 // Matches one spelling, if its key is one of the wanted counts and then the suffix.
-fn Search.match_count(
-  self,
-  key: Str,
-  word: Word,
-  suffix: Str,
-  wanted: Span,
-  start: Place,
-) -> Match? {
-  end = try word.end_in(@letters, start)
-  count = try patterns.count_in_key(key, suffix)
+fn Search.match_count(self, spelling: Spelling, suffix: Str, wanted: Span, start: Place) -> Match? {
+  end = try spelling.word.end_in(@letters, start)
+  count = try patterns.count_in_key(spelling.key, suffix)
   if wanted.has(count) { Match { end, value: count } } else { none }
 }

@@ -1,6 +1,6 @@
 import ./grammar_file
 import ./legacy { Legacy }
-import ./samples { english, english_text, english_with, without_also_lines }
+import ./samples { english, english_text, english_with, respelled, without_also_lines }
 import ./writer
 
 test "the C module's wording of any amount reads back" (total: Amount) {
@@ -43,6 +43,11 @@ test "a word that's used twice is ambiguous" {
   expect read_back(language, "Rupees Two Thousand Only") == :ambiguous(200_000, 20_000_000)
 }
 
+test "of three meanings, those of ordinary words are reported before an also spelling's" {
+  language = english_with([("[words]", "[words]\nalso 1 = Five"), ("7 = Seven\n", "7 = Five\n")])
+  expect read_back(language, "Rupees Five Only") == :ambiguous(500, 700)
+}
+
 test "a word that looks like two others is ambiguous" {
   language = english_with([("Nineteen", "Twentyone")])
   expect read_back(language, "Rupees Twenty One Only") == :ambiguous(1_900, 2_100)
@@ -55,8 +60,10 @@ test "an irregular form can't take another number's regular wording" {
 }
 
 test "a grammar whose words are all the same is read without listing every meaning" {
-  var language = english()
-  for key in language.words.keys() { language.words[key] = vocabulary.Word.parse("la") }
+  word = vocabulary.Word.parse("la")
+  language = respelled(english(), spelling => {
+    if spelling.is_printed { Spelling { ..spelling, word } } else { spelling }
+  })
 
   expect read_back(language, "la ".repeat(30)) is :ambiguous(_, _)
 }

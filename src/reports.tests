@@ -1,4 +1,4 @@
-import ./samples { english, english_with }
+import ./samples { english, english_with, with_printed_word }
 
 test "the English grammar changes no receipt" { expect compare(english()).findings.is_empty() }
 
@@ -8,7 +8,9 @@ test "compare shows a phrase that's withheld as a change" {
 }
 
 test "compare lists a change if any one English word is misspelled, blank or deleted" {
-  for key, word in english().words {
+  words = english().words
+  for key in words.printed_keys() {
+    word = try words.printed(key)
     for line in ["{key} = {word.text}h", "{key} =", ""] {
       language = english_with([("\n{key} = {word.text}\n", "\n{line}\n")])
       expect not compare(language).findings.is_empty()
@@ -43,11 +45,11 @@ test "check lists a missing word once, however many phrases it stops" {
 
 test "check finds a number's word that's given to another number" {
   set_time_limit(120s)
-  for key in english().words.keys() {
+  whole = english()
+  for key in whole.words.printed_keys() {
     if key is "rupees" | "paise" | "and" | "only" | "7" | "lakh" { continue }
-    var language = english()
     twin = if key.to_int() is none { "lakh" } else { "7" }
-    language.words[key] = language.words.get(twin) else panic("English has this word")
+    language = with_printed_word(whole, key, some(try whole.words.printed(twin)))
     expect check(language).findings.any(finding => finding.starts_with("ambiguous"))
   }
 }

@@ -8,7 +8,7 @@ import ./spans { Span }
 
 // One for each of the grammar's words that any amount calls for, and one for each of its gaps.
 pub fn for_words_and_gaps(needs: Needs) -> List<Amount> {
-  for_words = needs.grammar.words.filter_map((key, _) => for_word(needs, key))
+  for_words = needs.grammar.words.printed_keys().filter_map(key => for_word(needs, key))
   for_gaps = coverage.gaps(needs).map(gap => {
     for_gap(needs, gap) else panic("each gap was found among these same needs")
   })

@@ -60,11 +60,57 @@ fn begins_with(letters: [u8], prefix: [u8]) -> Bool {
   letters.get(prefix.size - 1) == last and letters.starts_with(prefix)
 }
 
-// Words by their keys, such as "lakh" or "47". A key is never part of a phrase.
-pub type Vocabulary = Map<Text, Word>
+// A line of [words]. Its key is a name such as "lakh" or "47", which is never part of a phrase.
+pub data Spelling {
+  key: Text,
+  word: Word,
+  is_printed: Bool,  // an also line's isn't, though it's read like any other
+}
 
-// Another spelling for a key, which is read but never printed.
-pub data AlsoWord { key: Text, word: Word }
+// Reading tries the spellings in order, which decides the two meanings that it reports of a phrase
+// that has more.
+pub type Vocabulary { pub readonly spellings: List<Spelling>, positions: Map<Text, List<Size>> }
+  // The map is only an index. It has each key's positions in the list, in order.
+  claim every at, spelling in @spellings {
+    @positions.get(spelling.key) is some(found) and found.has(at)
+  }
+
+  claim every key, found in @positions {
+    found.is_sorted() and every at in found { @spellings.get(at)?.key == key }
+  }
+
+pub fn Vocabulary.new() -> Vocabulary { Vocabulary { spellings: [], positions: Map() } }
+
+pub fn Vocabulary.add(edit self, take spelling: Spelling) {
+  @positions.get_or_insert(spelling.key, []).push(@spellings.size)
+  @spellings.push(spelling)
+}
+
+// Where this key's spellings are in the list.
+pub fn Vocabulary.positions_of(self, key: Str) -> [Size] {
+  found = @positions.get(key) else return []
+  found
+}
+
+// The word on the key's ordinary line, found without the index.
+pub spec fn Vocabulary.ordinary_word(self, key: Str) -> Word? {
+  @spellings.first_where(spelling => spelling.is_printed and spelling.key == key)?.word
+}
+
+// The word that a phrase has for this key, or none if it's missing.
+pub fn Vocabulary.printed(self, key: Str) -> read Word? {
+  // An also spelling is never printed, even if its key has no other.
+  claim result == @ordinary_word(key)
+
+  at = try @positions_of(key).first_where(each => @spellings[each].is_printed)
+  @spellings[at].word
+}
+
+pub fn Vocabulary.can_print(self, key: Str) -> Bool { @printed(key) is not none }
+
+pub fn Vocabulary.printed_keys(self) -> List<Text> {
+  @spellings.filter_map(spelling => if spelling.is_printed { spelling.key } else { none })
+}
 
 // All that a phrase can have besides its words.
 pub type Separator = Text where it is " " | "-" | ","
@@ -76,11 +122,11 @@ pub data MissingWord { key: Text }
 
 pub fn assemble(words: Vocabulary, tokens: [Token]) -> Text uses nothing {
   // A missing word stops the phrase, and nothing else does.
-  claim fails == any token in tokens { token is :key(key) and not words.has(key) }
+  claim fails == any token in tokens { token is :key(key) and words.ordinary_word(key) is none }
 
   // The phrase is this vocabulary's words and the separators, in order, and nothing else.
   claim if succeeds {
-    result.bytes == tokens.flat_map(token => spelling(words, token))
+    result.bytes == tokens.flat_map(token => printed_bytes(words, token))
   }
 
   claim if succeeds { not has_stray_syntax(result) }
@@ -90,7 +136,7 @@ pub fn assemble(words: Vocabulary, tokens: [Token]) -> Text uses nothing {
     match token {
       :separator(text) => phrase.add(text)
       :key(key) => {
-        word = words.get(key) else fail MissingWord { key }
+        word = words.printed(key) else fail MissingWord { key }
         phrase.add(word.text)
       }
     }
@@ -99,9 +145,9 @@ pub fn assemble(words: Vocabulary, tokens: [Token]) -> Text uses nothing {
   phrase
 }
 
-pub spec fn spelling(words: Vocabulary, token: Token) -> [u8] {
+pub spec fn printed_bytes(words: Vocabulary, token: Token) -> [u8] {
   match token {
     :separator(text) => text.bytes
-    :key(key) => if words.get(key) is some(word) { word.text.bytes } else { [] }
+    :key(key) => if words.ordinary_word(key) is some(word) { word.text.bytes } else { [] }
   }
 }

@@ -1,12 +1,12 @@
 import unicode
 
 test "a phrase is made of words, and a missing one stops it" {
-  var words: Vocabulary = Map()
-  words["1"] = Word.parse("एक")
+  var words = Vocabulary()
+  words.add(Spelling { key: "1", word: Word.parse("एक"), is_printed: true })
   tokens: List<Token> = [:key("1"), :separator(" "), :key("lakh")]
   expect assemble(words, tokens) fails MissingWord { key: "lakh" }
 
-  words["lakh"] = Word.parse("लाख")
+  words.add(Spelling { key: "lakh", word: Word.parse("लाख"), is_printed: true })
   expect assemble(words, tokens) == "एक लाख"
 }
 

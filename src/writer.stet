@@ -4,7 +4,7 @@ import ./grammar { Form, Grammar, Rule }
 import ./legacy { Legacy, Split }
 import ./omission
 import ./patterns { Piece }
-import ./vocabulary { Token, has_stray_syntax, spelling }
+import ./vocabulary { Token, has_stray_syntax, printed_bytes }
 
 pub data MissingRule { form: Text, number: Natural }
 
@@ -21,8 +21,9 @@ spec fn wording(grammar: Grammar, pattern: [Piece], count: Natural, rest: Natura
   before = try wording(grammar, pattern[..pattern.size - 1], count, rest)
   match piece {
     :separator(text) => before + text.bytes
-    :word(key) => before + (try grammar.words.get(key)).text.bytes
-    :counted_word(suffix) => before + (try grammar.words.get("{count}{suffix}")).text.bytes
+    :word(key) => before + (try grammar.words.ordinary_word(key)).text.bytes
+    :counted_word(suffix) =>
+      before + (try grammar.words.ordinary_word("{count}{suffix}")).text.bytes
     :slot(role, form) => {
       number = if role == :count { count } else { rest }
       rule = try grammar.forms.get(form)?.rule_for(number)
@@ -38,7 +39,7 @@ spec fn phrase_for(grammar: Grammar, amount: Amount, parts: Split) -> [u8]? {
 }
 
 pub spec fn have_same_ordinary_lines(a: Grammar, b: Grammar) -> Bool {
-  identical(a.words, b.words)
+  (every key: Text { a.words.ordinary_word(key) == b.words.ordinary_word(key) })
     and a.amounts.rules == b.amounts.rules
     and a.forms.size == b.forms.size
     and every id in 0..a.forms.size { a.forms[id].rules == b.forms[id].rules }
@@ -131,8 +132,13 @@ fn expand(grammar: Grammar, rule: Rule, count: Natural, rest: Natural) -> List<T
 }
 
 spec fn assembled(grammar: Grammar, tokens: [Token]) -> [u8]? {
-  if any token in tokens { token is :key(key) and not grammar.words.has(key) } { return none }
-  tokens.flat_map(token => spelling(grammar.words, token))
+  if any token in tokens {
+    token is :key(key) and grammar.words.ordinary_word(key) is none
+  } {
+    return none
+  }
+
+  tokens.flat_map(token => printed_bytes(grammar.words, token))
 }
 
 proof fn gap_stops_the_rest(

@@ -1,4 +1,4 @@
-import ./samples { english, english_with }
+import ./samples { english, english_with, with_printed_word }
 import ./vocabulary { MissingWord }
 
 test "the English grammar words any amount as the C module does" (total: Amount) {
@@ -31,9 +31,9 @@ test "a missing word or rule stops only the phrases that need it" {
 test "taking out a word stops just the phrases in which the C module uses it" (total: Amount) {
   whole = english()
   expected = Legacy.fixed_wording(total)
-  for key, word in whole.words {
-    var language = copy whole
-    _ = language.words.swap_remove(key)
+  for key in whole.words.printed_keys() {
+    word = try whole.words.printed(key)
+    language = with_printed_word(whole, key, none)
     if expected.words().has(word.text) {
       expect draft(language, total) fails MissingWord { key: missing } and missing == key
     } else {
@@ -45,7 +45,8 @@ test "taking out a word stops just the phrases in which the C module uses it" (t
 test "leaving out a key takes just its word from the C module's phrase" (total: Amount) {
   language = english()
   usual = Legacy.fixed_wording(total)
-  for key, word in language.words {
+  for key in language.words.printed_keys() {
+    word = try language.words.printed(key)
     shortened = usual.words().filter(each => each != word.text).join(" ")
     expect draft(language, total, [key]) == Draft { usual, shortened }
   }
