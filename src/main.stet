@@ -7,6 +7,7 @@ import ./amount { figures }
 import ./audit
 import ./grammar { Grammar }
 import ./grammar_file
+import ./omission
 import ./reader
 import ./release { Released }
 import ./reports { Report }
@@ -70,7 +71,7 @@ fn run(command: Command) -> Bool {
   claim before spell_all(grammar, amounts, omitted) {
     command is :spell(named, typed, options)
       and amounts == typed
-      and omitted == options.omitted_keys()
+      and omitted == omission.split_keys(options.omit)
       and (every key in omitted { not key.is_empty() and grammar.words.can_print(key) })
       and any load(file) returned loaded { identical(file, named) and identical(grammar, loaded) }
   }
@@ -82,8 +83,11 @@ fn run(command: Command) -> Bool {
   match command {
     :spell(file, amounts, options) => {
       grammar = load(file)
-      omitted = options.omitted_keys()
-      check_keys(grammar, omitted)
+      omitted = omission.split_keys(options.omit)
+      omission.check_keys(grammar.words, omitted) catch e {
+        fail Unusable { message: "--omit: {e.mistakes.join("; ")}" }
+      }
+
       spell_all(grammar, amounts, omitted)
     }
     :read(file, phrase) => read_phrase(load(file), phrase)
@@ -108,27 +112,6 @@ fn load(file: cli.File) -> Grammar {
     place = if e.line is some(line) { "{file.text()}:{line}" } else { "{file.text()}" }
     fail Unusable { message: "{place}: {e.message}" }
   }
-}
-
-fn SpellOptions.omitted_keys(self) -> List<Text> {
-  claim if @omit.is_empty() { result.is_empty() }
-
-  @omit.flat_map(keys => keys.split(',').map(key => "{key}"))
-}
-
-fn check_keys(grammar: Grammar, keys: [Text]) {
-  claim succeeds == every key in keys { not key.is_empty() and grammar.words.can_print(key) }
-
-  var mistakes = List<Text>()
-  for key in keys {
-    if key.is_empty() {
-      mistakes.push_unique("a key is empty")
-    } else if not grammar.words.can_print(key) {
-      mistakes.push_unique("the grammar has no word for \"{key}\"")
-    }
-  }
-
-  if not mistakes.is_empty() { fail Unusable { message: "--omit: {mistakes.join("; ")}" } }
 }
 
 // Returns whether every amount was released. One that isn't doesn't stop the others.

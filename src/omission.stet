@@ -1,5 +1,29 @@
 // Leaves out the words that a cheque or a receipt book already has printed on it.
-import ./vocabulary { Token }
+import ./vocabulary { Token, Vocabulary }
+
+// Each --omit gives a list of keys, such as "rupees,only".
+pub fn split_keys(lists: [Text]) -> List<Text> {
+  claim if lists.is_empty() { result.is_empty() }
+
+  lists.flat_map(keys => keys.split(',').map(key => "{key}"))
+}
+
+pub data BadKeys { mistakes: List<Text> }
+
+pub fn check_keys(words: Vocabulary, keys: [Text]) {
+  claim succeeds == every key in keys { not key.is_empty() and words.can_print(key) }
+
+  var mistakes = List<Text>()
+  for key in keys {
+    if key.is_empty() {
+      mistakes.push_unique("a key is empty")
+    } else if not words.can_print(key) {
+      mistakes.push_unique("the grammar has no word for \"{key}\"")
+    }
+  }
+
+  if not mistakes.is_empty() { fail BadKeys { mistakes } }
+}
 
 fn is_space(token: Token) -> Bool { token is :separator(" ") }
 
