@@ -2,7 +2,6 @@
 // with 2 if it couldn't use its arguments, its grammar, its input or its output.
 import cli
 import io
-import system
 import ./amount { figures }
 import ./audit
 import ./grammar { Grammar }
@@ -11,6 +10,7 @@ import ./omission
 import ./reader
 import ./release { Released }
 import ./reports { Report }
+import ./stdio { complain }
 
 // Spells out rupee amounts by a language's grammar, and reads each phrase back to check it.
 type Command =
@@ -48,7 +48,11 @@ fn main() -> u8 {
   }
 
   is_clean = run(command) catch e {
-    complain(e.message)
+    match e {
+      Unusable(problem) => complain(problem.message)
+      io.Error(problem) => complain(problem.unquoted())
+    }
+
     return 2
   }
 
@@ -91,13 +95,11 @@ fn run(command: Command) -> Bool {
       spell_all(grammar, amounts, omitted)
     }
     :read(file, phrase) => read_phrase(load(file), phrase)
-    :audit(file) => print_report(audit_input(load(file)))
+    :audit(file) => print_report(reports.audit_input(load(file)))
     :check(file) => print_report(reports.check(load(file)))
     :compare(file) => print_report(reports.compare(load(file)))
   }
 }
-
-fn complain(message: Str) { Log.line("rupee-words: {system.unquoted_line(message)}") }
 
 fn load(file: cli.File) -> Grammar {
   // The grammar comes from that file's text alone.
@@ -107,7 +109,7 @@ fn load(file: cli.File) -> Grammar {
     }
   }
 
-  text = io.read_text(file.path()) catch e { fail Unusable { message: e.unquoted() } }
+  text = io.read_text(file.path())
   grammar_file.parse(text) catch e {
     place = if e.line is some(line) { "{file.text()}:{line}" } else { "{file.text()}" }
     fail Unusable { message: "{place}: {e.message}" }
@@ -148,12 +150,9 @@ fn spell_all(grammar: Grammar, amounts: [Text], omitted: [Text]) -> Bool {
   }
 
   if amounts.is_empty() {
-    var input = io.stdin()
-    loop {
-      next = input.read_line() catch e { fail Unusable { message: e.unquoted() } }
-      line = next else break
-      if not spell(grammar, line.utf8_lossy(), omitted) { is_clean = false }
-    }
+    stdio.for_each_line(line => {
+      if not spell(grammar, line, omitted) { is_clean = false }
+    })
   }
 
   is_clean
@@ -212,38 +211,6 @@ fn read_phrase(grammar: Grammar, phrase: Str) -> Bool {
   }
 
   reading is :exactly(_)
-}
-
-fn audit_input(grammar: Grammar) -> Report {
-  // Each line is examined once, in order and by this grammar.
-  claim before audit.examine(used, text) {
-    identical(used, grammar)
-      and last io.Reader.read_line returned some(line)
-      and text == line.utf8_lossy()
-      and io.Reader.read_line.calls.size == audit.examine.calls.size + 1
-  }
-
-  // None is left out, and the report is clean just when they all pass.
-  claim if succeeds {
-    last io.Reader.read_line returned none
-      and io.Reader.read_line.calls.size == audit.examine.calls.size + 1
-      and result.findings.is_empty() == (not audit.examine returned some(_))
-  }
-
-  claim if fails { io.Reader.read_line failed _ }
-
-  var input = io.stdin(), findings = List<Text>(), line_number = 0
-  loop {
-    next = input.read_line() catch e { fail Unusable { message: e.unquoted() } }
-    line = next else break
-    line_number += 1
-    if audit.examine(grammar, line.utf8_lossy()) is some(finding) {
-      findings.push("line {line_number}: {finding.description()}")
-    }
-  }
-
-  summary = "audited {line_number} lines: {findings.size} listed"
-  Report { findings, summary }
 }
 
 fn print_report(report: Report) -> Bool {

@@ -1,5 +1,7 @@
-// Reports for whoever writes a grammar.
+// Builds the reports that `compare`, `check` and `audit` print.
+import io
 import ./amount { figures }
+import ./audit
 import ./boundaries
 import ./coverage
 import ./grammar { Grammar }
@@ -7,6 +9,7 @@ import ./legacy { Legacy }
 import ./letters { letters_of }
 import ./needs { Needs }
 import ./release
+import ./stdio
 import ./writer
 
 pub data Report { findings: List<Text>, summary: Text }
@@ -54,4 +57,35 @@ pub fn check(grammar: Grammar) -> Report {
 
   summary = "tried {amounts.size} amounts: {withheld} withheld"
   Report { findings: missing + unclear, summary }
+}
+
+// Lists the lines of standard input whose words don't mean their figures alone.
+pub fn audit_input(grammar: Grammar) -> Report {
+  // Each line is examined once, in order and by this grammar.
+  claim before audit.examine(used, text) {
+    identical(used, grammar)
+      and last io.Reader.read_line returned some(line)
+      and text == line.utf8_lossy()
+      and io.Reader.read_line.calls.size == audit.examine.calls.size + 1
+  }
+
+  // None is left out, and the report is clean just when they all pass.
+  claim if succeeds {
+    last io.Reader.read_line returned none
+      and io.Reader.read_line.calls.size == audit.examine.calls.size + 1
+      and result.findings.is_empty() == (not audit.examine returned some(_))
+  }
+
+  claim if fails { io.Reader.read_line failed _ }
+
+  var findings = List<Text>(), line_number = 0
+  stdio.for_each_line(line => {
+    line_number += 1
+    if audit.examine(grammar, line) is some(finding) {
+      findings.push("line {line_number}: {finding.description()}")
+    }
+  })
+
+  summary = "audited {line_number} lines: {findings.size} listed"
+  Report { findings, summary }
 }
