@@ -3,13 +3,12 @@
 import cli
 import io
 import ./amount { figures }
-import ./audit
 import ./grammar { Grammar }
 import ./grammar_file
 import ./omission
 import ./reader
-import ./release { Released }
 import ./reports { Report }
+import ./spell
 import ./stdio { complain }
 
 // Spells out rupee amounts by a language's grammar, and reads each phrase back to check it.
@@ -72,7 +71,7 @@ fn after_flushing(exit_code: u8) -> u8 {
 fn run(command: Command) -> Bool {
   // The spell command spells the amounts that were given, by the grammar and without the keys that
   // were named. It prints in no other way, and no other command spells.
-  claim before spell_all(grammar, amounts, omitted) {
+  claim before spell.spell_all(grammar, amounts, omitted) {
     command is :spell(named, typed, options)
       and amounts == typed
       and omitted == omission.split_keys(options.omit)
@@ -80,9 +79,9 @@ fn run(command: Command) -> Bool {
       and any load(file) returned loaded { identical(file, named) and identical(grammar, loaded) }
   }
 
-  claim never uses Stdout except [spell_all, read_phrase, print_report]
+  claim never uses Stdout except [spell.spell_all, read_phrase, print_report]
   claim if command is :spell(_, _, _) { not read_phrase called and not print_report called }
-  claim if succeeds and command is :spell(_, _, _) { spell_all.calls.size == 1 }
+  claim if succeeds and command is :spell(_, _, _) { spell.spell_all.calls.size == 1 }
 
   match command {
     :spell(file, amounts, options) => {
@@ -92,7 +91,7 @@ fn run(command: Command) -> Bool {
         fail Unusable { message: "--omit: {e.mistakes.join("; ")}" }
       }
 
-      spell_all(grammar, amounts, omitted)
+      spell.spell_all(grammar, amounts, omitted)
     }
     :read(file, phrase) => read_phrase(load(file), phrase)
     :audit(file) => print_report(reports.audit_input(load(file)))
@@ -114,91 +113,6 @@ fn load(file: cli.File) -> Grammar {
     place = if e.line is some(line) { "{file.text()}:{line}" } else { "{file.text()}" }
     fail Unusable { message: "{place}: {e.message}" }
   }
-}
-
-// Returns whether every amount was released. One that isn't doesn't stop the others.
-fn spell_all(grammar: Grammar, amounts: [Text], omitted: [Text]) -> Bool {
-  // Each amount is spelled once and in order, by this grammar and keys. Nothing else is printed.
-  claim never uses Stdout except [spell]
-  claim before spell(used, _, keys) { identical(used, grammar) and keys == omitted }
-  claim before spell(_, text, _) {
-    if amounts.is_empty() {
-      last io.Reader.read_line returned some(line)
-        and text == line.utf8_lossy()
-        and io.Reader.read_line.calls.size == spell.calls.size + 1
-    } else {
-      amounts.get(spell.calls.size) == text
-    }
-  }
-
-  // None is left out, unless standard input can't be read.
-  claim if succeeds {
-    if amounts.is_empty() {
-      last io.Reader.read_line returned none
-        and io.Reader.read_line.calls.size == spell.calls.size + 1
-    } else {
-      spell.calls.size == amounts.size
-    }
-  }
-
-  claim if fails { io.Reader.read_line failed _ }
-  claim if succeeds { result == (not spell returned false) }
-
-  var is_clean = true
-  for text in amounts {
-    if not spell(grammar, text, omitted) { is_clean = false }
-  }
-
-  if amounts.is_empty() {
-    stdio.for_each_line(line => {
-      if not spell(grammar, line, omitted) { is_clean = false }
-    })
-  }
-
-  is_clean
-}
-
-fn spell(grammar: Grammar, text: Str, omitted: [Text]) -> Bool {
-  spec typed = amount.paise_in(text.trim())
-
-  // Nothing is printed but the typed amount, and the phrase that this grammar released for it.
-  claim never uses Stdout except [Console.print]
-  claim before release.release(used, total, keys) {
-    identical(used, grammar) and typed == total and keys == omitted
-  }
-
-  claim before Console.print(line) {
-    any release.release(_, _, _) returned released {
-      identical(released.grammar, grammar)
-        and typed == released.amount
-        and line == "{figures(released.amount)}\t{released.phrase}"
-    }
-  }
-
-  // Any amount that fits is tried, and a phrase that's released is printed, once.
-  claim if typed is some(paise) and paise < 1 << 63 { release.release called }
-  claim result == (release.release returned _)
-  claim Console.print.calls.size == Int(result)
-
-  total = amount.from_figures(text.trim()) catch e {
-    complain("\"{text}\" isn't an amount: {e.message}")
-    return false
-  }
-
-  released = release.release(grammar, total, omitted) catch e {
-    complain("{figures(total)} is withheld: {e.reason()}")
-    return false
-  }
-
-  Console.print(receipt_line(released))
-  true
-}
-
-// The figures come first, so that a withheld line can't shift phrases onto the wrong amounts.
-fn receipt_line(released: Released) -> Text {
-  claim audit.passes(released.grammar, result)
-
-  "{figures(released.amount)}\t{released.phrase}"
 }
 
 fn read_phrase(grammar: Grammar, phrase: Str) -> Bool {
