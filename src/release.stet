@@ -12,8 +12,7 @@ pub type Released {
   pub readonly amount: Amount,
   pub readonly phrase: Text,
 }
-  // A released phrase reads back as its own amount, and as no other.
-  claim read_back(@grammar, @phrase) == :exactly(@amount)
+  // A released phrase can mean its own amount, and no other.
   claim means_only(@grammar, @phrase, @amount)
 
   // It has no # or =, whatever its grammar's file holds.
@@ -43,13 +42,8 @@ pub fn release(grammar: Grammar, amount: Amount, omitted: [Text] = []) -> Releas
     any writer.draft(_, _, _) returned written { written.shortened == result.phrase }
   }
 
-  // A phrase that's complete is released just when it reads back, with and without those words.
-  claim every writer.draft(_, _, _) returned written {
-    succeeds
-      == (read_back(grammar, written.usual) == :exactly(amount)
-        and read_back(grammar, written.shortened) == :exactly(amount))
-  }
-
+  // A phrase that's complete is released just when it means the amount alone, with and without
+  // those words.
   claim every writer.draft(_, _, _) returned written {
     succeeds
       == (means_only(grammar, written.usual, amount)
@@ -86,7 +80,6 @@ fn release_phrase(grammar: Grammar, amount: Amount, take phrase: Text) -> Releas
 pub proof fn wordings_differ(a: Released, b: Released) {
   require identical(a.grammar, b.grammar), a.amount != b.amount
 
-  claim a.phrase != b.phrase
   claim letters_of(a.phrase) != letters_of(b.phrase)
 }
 
