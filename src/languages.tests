@@ -2,16 +2,12 @@
 import random { Rng }
 import ./amount { Amount, from_figures }
 import ./grammar_file
-import ./legacy { Legacy }
 import ./reader { read_back }
 import ./release { Withheld, release }
 import ./reports
-import ./samples { english, with_printed_word }
+import ./samples { english, hindi_text, in_english, tamil_text, with_printed_word }
 import ./speakers { in_hindi, in_tamil }
 import ./writer
-
-const hindi: Str = embed "../grammars/hindi.grammar"
-const tamil: Str = embed "../grammars/tamil.grammar"
 
 fn spelled(language: Str, figures: Str, omitted: [Text] = []) -> Text {
   grammar = grammar_file.parse(language)
@@ -19,40 +15,40 @@ fn spelled(language: Str, figures: Str, omitted: [Text] = []) -> Text {
 }
 
 test "Hindi has irregular numbers, and singulars" {
-  expect spelled(hindi, "0") == "शून्य रुपये मात्र"
-  expect spelled(hindi, "0.01") == "एक पैसा मात्र"
-  expect spelled(hindi, "1.49") == "एक रुपया और उनचास पैसे मात्र"
-  expect spelled(hindi, "101") == "एक सौ एक रुपये मात्र"
-  expect spelled(hindi, "2,35,67,000") == "दो करोड़ पैंतीस लाख सड़सठ हज़ार रुपये मात्र"
+  expect spelled(hindi_text, "0") == "शून्य रुपये मात्र"
+  expect spelled(hindi_text, "0.01") == "एक पैसा मात्र"
+  expect spelled(hindi_text, "1.49") == "एक रुपया और उनचास पैसे मात्र"
+  expect spelled(hindi_text, "101") == "एक सौ एक रुपये मात्र"
+  expect spelled(hindi_text, "2,35,67,000") == "दो करोड़ पैंतीस लाख सड़सठ हज़ार रुपये मात्र"
 }
 
 test "Tamil changes endings, and joins words" {
-  expect spelled(tamil, "0.01") == "ஒரு பைசா மட்டும்"
-  expect spelled(tamil, "1,000") == "ரூபாய் ஆயிரம் மட்டும்"
-  expect spelled(tamil, "2,000") == "ரூபாய் இரண்டாயிரம் மட்டும்"
-  expect spelled(tamil, "21,250") == "ரூபாய் இருபத்து ஓராயிரத்து இருநூற்று ஐம்பது மட்டும்"
-  expect spelled(tamil, "1,01,00,001") == "ரூபாய் ஒரு கோடியே ஒரு இலட்சத்து ஒன்று மட்டும்"
+  expect spelled(tamil_text, "0.01") == "ஒரு பைசா மட்டும்"
+  expect spelled(tamil_text, "1,000") == "ரூபாய் ஆயிரம் மட்டும்"
+  expect spelled(tamil_text, "2,000") == "ரூபாய் இரண்டாயிரம் மட்டும்"
+  expect spelled(tamil_text, "21,250") == "ரூபாய் இருபத்து ஓராயிரத்து இருநூற்று ஐம்பது மட்டும்"
+  expect spelled(tamil_text, "1,01,00,001") == "ரூபாய் ஒரு கோடியே ஒரு இலட்சத்து ஒன்று மட்டும்"
 }
 
 test "Hindi and Tamil leave out the words that a cheque has printed" {
-  expect spelled(hindi, "1.49", ["only"]) == "एक रुपया और उनचास पैसे"
-  expect spelled(hindi, "500", ["rupees"]) == "पाँच सौ मात्र"
-  expect spelled(hindi, "1.50", ["rupee", "rupees"]) == "एक और पचास पैसे मात्र"
-  expect spelled(tamil, "500", ["rupees"]) == "ஐந்நூறு மட்டும்"
-  expect spelled(tamil, "500", ["only"]) == "ரூபாய் ஐந்நூறு"
-  expect spelled(tamil, "1.50", ["rupees", "only"]) == "ஒன்று மற்றும் ஐம்பது பைசா"
-  expect spelled(tamil, "2,000", ["rupees", "only"]) == "இரண்டாயிரம்"
+  expect spelled(hindi_text, "1.49", ["only"]) == "एक रुपया और उनचास पैसे"
+  expect spelled(hindi_text, "500", ["rupees"]) == "पाँच सौ मात्र"
+  expect spelled(hindi_text, "1.50", ["rupee", "rupees"]) == "एक और पचास पैसे मात्र"
+  expect spelled(tamil_text, "500", ["rupees"]) == "ஐந்நூறு மட்டும்"
+  expect spelled(tamil_text, "500", ["only"]) == "ரூபாய் ஐந்நூறு"
+  expect spelled(tamil_text, "1.50", ["rupees", "only"]) == "ஒன்று மற்றும் ஐம்பது பைசா"
+  expect spelled(tamil_text, "2,000", ["rupees", "only"]) == "இரண்டாயிரம்"
 
   // Hindi's singular has a key of its own.
-  expect spelled(hindi, "1.50", ["rupees"]) == "एक रुपया और पचास पैसे मात्र"
+  expect spelled(hindi_text, "1.50", ["rupees"]) == "एक रुपया और पचास पैसे मात्र"
 }
 
 test "each grammar passes its check" {
-  expect reports.check(grammar_file.parse(each(hindi, tamil))).findings == []
+  expect reports.check(grammar_file.parse(each(hindi_text, tamil_text))).findings == []
 }
 
 test "each grammar releases any amount" (total: Amount) {
-  grammar = grammar_file.parse(each(hindi, tamil))
+  grammar = grammar_file.parse(each(hindi_text, tamil_text))
   expect release(grammar, total).amount == total
 }
 
@@ -67,7 +63,7 @@ fn counting_amounts() -> List<Amount> {
 }
 
 fn check_wording(amounts: [Amount]) {
-  (hindi_grammar, tamil_grammar) = (grammar_file.parse(hindi), grammar_file.parse(tamil))
+  (hindi_grammar, tamil_grammar) = (grammar_file.parse(hindi_text), grammar_file.parse(tamil_text))
   for total in amounts {
     expect release(hindi_grammar, total).phrase == in_hindi(total / 100, total % 100)
     expect release(tamil_grammar, total).phrase == in_tamil(total / 100, total % 100)
@@ -81,7 +77,7 @@ test "each grammar words any amount as that model does" (total: Amount) { check_
 // Leaves out each choice of the words that a cheque may have printed.
 fn check_cheques(amounts: [Amount]) {
   is_hindi = each(true, false)
-  grammar = grammar_file.parse(if is_hindi { hindi } else { tamil })
+  grammar = grammar_file.parse(if is_hindi { hindi_text } else { tamil_text })
   words: List<(Text, Text)> = if is_hindi {
     [("rupee", "रुपया"), ("rupees", "रुपये"), ("only", "मात्र")]
   } else {
@@ -102,7 +98,7 @@ test "each grammar counts on any cheque" { check_cheques(counting_amounts()) }
 test "each grammar releases any amount on any cheque" (total: Amount) { check_cheques([total]) }
 
 test "counting uses every word, so none can change unnoticed" {
-  whole = grammar_file.parse(each(hindi, tamil))
+  whole = grammar_file.parse(each(hindi_text, tamil_text))
   amounts = counting_amounts()
   for key in whole.words.printed_keys() {
     grammar = with_printed_word(whole, key, none)
@@ -159,9 +155,7 @@ fn one_of(edit rng: Rng, choices: [Str]) -> Text { choices[rng.below(choices.siz
 
 // Any of the ways to say a number in English.
 fn loose_number(edit rng: Rng, number: Int) -> Text {
-  if number < 100 {
-    return Legacy.fixed_wording(number * 100).trim_prefix("Rupees ").trim_suffix(" Only")
-  }
+  if number < 100 { return in_english(number) }
 
   (unit, names) = match number {
     100..=999 => (100, "Hundred")
@@ -210,7 +204,7 @@ test "Hindi reads its other wordings in any combination" {
     .replace("ड\u{93c}", each("ड\u{93c}", "ड"))
     .replace("रुपये", each("रुपये", "रुपए"))
     .replace("मात्र", each("मात्र", "केवल", ""))
-  expect read_back(grammar_file.parse(hindi), phrase) == :exactly(total)
+  expect read_back(grammar_file.parse(hindi_text), phrase) == :exactly(total)
 }
 
-expect read_back(grammar_file.parse(hindi), "पांच करोड छः हजार रुपए") == :exactly(5_000_600_000)
+expect read_back(grammar_file.parse(hindi_text), "पांच करोड छः हजार रुपए") == :exactly(5_000_600_000)

@@ -1,8 +1,9 @@
 // These tests run the real main, and the real C module, on a simulated machine.
 import server/scenarios { CommandResult, run_command, write_file }
-import ./amount { Natural }
-import ./legacy { Legacy }
-import ./samples { english_text, english_text_with, hindi_text, without_also_lines }
+import ./samples {
+  english_and_also, english_line_of, english_text, english_text_with, hindi_text, hundred_and,
+  in_english, merchants_english, without_also_lines,
+}
 
 fn with_tool(scene: fn()) {
   scenarios.run(main, autostart: false, files: [("en", english_text)], scene)
@@ -180,11 +181,6 @@ test "check lists one word for two numbers, however far into a rule they are" wi
   })
 }
 
-// The C module's words for a number.
-fn in_english(number: Natural) -> Text {
-  Legacy.fixed_wording(number * 100).trim_prefix("Rupees ").trim_suffix(" Only")
-}
-
 test "a report that lists just one thing exits with 1" with scenarios {
   with_tool(() => {
     write_file("draft", english_text_with([("14 = Fourteen", "")]))
@@ -198,30 +194,12 @@ test "a report that lists just one thing exits with 1" with scenarios {
 test "a comment that touches a word is refused, and never printed" with scenarios {
   with_tool(() => {
     write_file("draft", english_text_with([("lakh = Lakh", "lakh = Lakh// or Lac?")]))
+    line = english_line_of("lakh = Lakh")
     expect run_command("spell draft 100000") == CommandResult {
       exit_code: 2,
-      stderr: "rupee-words: draft:61: a comment needs a line of its own\n",
+      stderr: "rupee-words: draft:{line}: a comment needs a line of its own\n",
     }
   })
-}
-
-// English with just these also lines, in [amount], [number] and [words].
-fn english_and_also(patterns: [Str], rules: [Str], words: [Str]) -> Text {
-  without_also_lines(english_text)
-    .replace("\n[number]", as_also_lines(patterns) + "\n[number]")
-    .replace("\n[words]", as_also_lines(rules) + "\n[words]" + as_also_lines(words))
-}
-
-fn as_also_lines(lines: [Str]) -> Text { lines.map(line => "\nalso {line}").join("") }
-
-const hundred_and = `100..999 by 100 = {count} hundred | {count} hundred and {rest}`
-
-fn merchants_english() -> Text {
-  english_and_also(
-    [`rupees = {rupees} rupees only`, `rupees = rupees {rupees}`, `paise = {paise} paise only`],
-    [hundred_and, `1,100..9,999 by 100 = {count} hundred | {count} hundred {rest}`],
-    ["lakh = Lac", "lakh = Lakhs", "rupees = Rs."],
-  )
 }
 
 test "audit prints only its summary if every line passes" with scenarios {
@@ -495,11 +473,12 @@ test "check lists a placeholder as a missing word" with scenarios {
 
 test "a note after a word, or a second line run into it, ends any command with 2" with scenarios {
   with_tool(() => {
+    lakh_line = english_line_of("lakh = Lakh")
     for (text, line) in [
-      (english_text_with([("\nlakh = Lakh", "\nlakh = Lakh # check this")]), 61),
+      (english_text_with([("\nlakh = Lakh", "\nlakh = Lakh # check this")]), lakh_line),
       (
         english_text_with([("\nlakh = Lakh", "\nlakh = Lakh\nalso lakh = Lac also lakh = Lacs")]),
-        62,
+        lakh_line + 1,
       ),
       ("[words]\nlakh = लाख # check this", 2),
       ("[words]\n\nonly = मात्र also only = केवल", 3),

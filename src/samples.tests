@@ -1,10 +1,24 @@
-// Grammars for the other tests.
+// Grammars and wording for the other tests.
+import ./amount { Natural }
 import ./grammar { Grammar }
 import ./grammar_file
+import ./legacy { Legacy }
 import ./vocabulary { Spelling, Vocabulary, Word }
 
 pub const english_text: Str = embed "../grammars/english.grammar"
 pub const hindi_text: Str = embed "../grammars/hindi.grammar"
+pub const tamil_text: Str = embed "../grammars/tamil.grammar"
+
+// The C module's words for a number.
+pub fn in_english(number: Natural) -> Text {
+  Legacy.fixed_wording(number * 100).trim_prefix("Rupees ").trim_suffix(" Only")
+}
+
+// The number that a complaint would give this line of the English grammar.
+pub fn english_line_of(text: Str) -> Int {
+  index = english_text.lines().find(text) else panic("the English grammar has this line")
+  index + 1
+}
 
 // The English grammar's text, with the first of each pair replaced by the second.
 pub fn english_text_with(changes: [(Str, Str)]) -> Text {
@@ -25,6 +39,25 @@ pub fn english() -> Grammar { grammar_file.parse(english_text) }
 
 pub fn without_also_lines(text: Str) -> Text {
   text.lines().filter(line => not line.starts_with("also ")).join("\n")
+}
+
+// English with just these also lines, in [amount], [number] and [words].
+pub fn english_and_also(patterns: [Str], rules: [Str], words: [Str]) -> Text {
+  without_also_lines(english_text)
+    .replace("\n[number]", as_also_lines(patterns) + "\n[number]")
+    .replace("\n[words]", as_also_lines(rules) + "\n[words]" + as_also_lines(words))
+}
+
+fn as_also_lines(lines: [Str]) -> Text { lines.map(line => "\nalso {line}").join("") }
+
+pub const hundred_and = `100..999 by 100 = {count} hundred | {count} hundred and {rest}`
+
+pub fn merchants_english() -> Text {
+  english_and_also(
+    [`rupees = {rupees} rupees only`, `rupees = rupees {rupees}`, `paise = {paise} paise only`],
+    [hundred_and, `1,100..9,999 by 100 = {count} hundred | {count} hundred {rest}`],
+    ["lakh = Lac", "lakh = Lakhs", "rupees = Rs."],
+  )
 }
 
 // The grammar with each of its spellings replaced, or dropped if the change gives none.
