@@ -110,14 +110,14 @@ test "an amount is released just when its phrase is complete and has one meaning
   _ = check_release(Sketch(seed, plain_letters))
 }
 
-test "both hold when the marks of one word mingle with the next one's" {
+test "reading and releasing agree with the model when one word's marks mingle with the next's" {
   set_time_limit(120s)
   sketch = Sketch(u64(each(0..40)), ["ज", "य", nukta, virama])
   check_reader(sketch)
   _ = check_release(sketch)
 }
 
-test "both hold with also lines" (seed: u64) {
+test "reading and releasing agree with the model when there are also lines" (seed: u64) {
   set_time_limit(120s)
   sketch = Sketch.with_also_lines(seed, plain_letters)
   check_reader(sketch)

@@ -21,7 +21,8 @@ test "the spaces around a word that's left out become one, or none at either end
   }
 }
 
-// The ticket's rule, as a rewriting of text.
+// A model that leaves out x by rewriting text. The spaces around a run of them become one, or none
+// at either end.
 fn without_x(phrase: Str) -> Text {
   var text: Text = phrase
   for _ in 0..phrase.size {

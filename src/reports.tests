@@ -122,7 +122,7 @@ test "check reaches the words that only come after a lakh" {
       + "but its wording could also mean 1,00,003.00"
 }
 
-test "both try every word of a rule that has hundreds, wherever in an amount it's used" {
+test "check and compare try every word of a rule that has hundreds, wherever it's used" {
   change = each(
     (`{rupees}`, `{rupees:own}`),
     (`lakh {rest}`, `lakh {rest:own}`),
