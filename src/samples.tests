@@ -9,6 +9,10 @@ pub const english_text: Str = embed "../grammars/english.grammar"
 pub const hindi_text: Str = embed "../grammars/hindi.grammar"
 pub const tamil_text: Str = embed "../grammars/tamil.grammar"
 
+// This is displayed as "Rupees Nine Hundred One Only".
+pub const reordered_phrase = "Rupees \u{2067}\u{2066}One\u{2069} \u{2066}Hundred\u{2069} "
+  + "\u{2066}Nine\u{2069}\u{2069} Only"
+
 // The C module's words for a number.
 pub fn in_english(number: Natural) -> Text {
   Legacy.fixed_wording(number * 100).trim_prefix("Rupees ").trim_suffix(" Only")
