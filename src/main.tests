@@ -1,6 +1,6 @@
 // What happens when a grammar can't be used. Each command's own tests are in commands/.
 import server/scenarios { CommandResult, run_command, write_file }
-import ./samples { english_line_of, english_text_with }
+import ./samples { english_line_of, english_text_with, unfinished_english }
 import ./commands/tool { with_tool }
 
 test "a grammar that can't be used ends the run with 2" with scenarios {
@@ -14,6 +14,17 @@ test "a grammar that can't be used ends the run with 2" with scenarios {
     expect run_command("spell absent 1")
       == CommandResult { exit_code: 2, stderr: "rupee-words: absent: no such file or folder\n" }
     expect run_command("spell").exit_code == 2
+  })
+}
+
+test "a line of [amount] that's repeated ends the run with 2" with scenarios {
+  with_tool(() => {
+    write_file(
+      "draft",
+      unfinished_english().replace("[number]", "paise = paise \{paise}\n[number]"),
+    )
+    expect run_command("spell draft 5")
+      == CommandResult { exit_code: 2, stderr: "rupee-words: draft:5: paise is repeated\n" }
   })
 }
 

@@ -64,6 +64,30 @@ pub fn merchants_english() -> Text {
   )
 }
 
+// It has no word for 13, none for 100 to 999, and no rule for larger numbers.
+pub fn unfinished_english() -> Text {
+  var text = """
+    [amount]
+    rupees = rupees \{rupees}
+    paise = \{paise} paise
+    both = rupees \{rupees} and \{paise} paise
+    [number]
+    0..19 = #
+    20..99 by 10 = #0 | #0 \{rest}
+    100..999 = #.big
+    [words]
+    rupees = Rupees
+    paise = Paise
+    and = and
+    """
+  for number in 0..100 {
+    has_own_word = number < 20 or number % 10 == 0
+    if has_own_word and number != 13 { text.add("\n{number} = {in_english(number)}") }
+  }
+
+  text
+}
+
 // The grammar with each of its spellings replaced, or dropped if the change gives none.
 pub fn respelled(language: Grammar, change: fn(Spelling) -> Spelling?) -> Grammar {
   var words = Vocabulary()

@@ -1,6 +1,8 @@
 // Runs `audit`.
 import server/scenarios { CommandResult, run_command, write_file }
-import ../samples { english_and_also, hundred_and, merchants_english, reordered_phrase }
+import ../samples {
+  english_and_also, english_text_with, hundred_and, merchants_english, reordered_phrase,
+}
 import ./tool { with_tool }
 
 test "audit prints only its summary if every line passes" with scenarios {
@@ -93,6 +95,30 @@ test "audit lists a phrase with a direction mark, unless its line is malformed" 
 
       """
     expect run_command("audit en", input: input) == CommandResult { exit_code: 1, stdout }
+  })
+}
+
+test "audit puts a mark before an ambiguity, and knows spellings that are run together"
+    with scenarios {
+  with_tool(() => {
+    write_file("draft", english_text_with([("Thirteen", "Fourteen")]))
+    input = """
+      14\tRupees Fourteen\u{200e} Only
+      14\tRupees Fourteen Only
+      5\tLacsINR Five
+      5\tRupees FiveLak
+      2,00,000\tINRTwoLacs
+
+      """
+    stdout = """
+      line 1: direction mark
+      line 2: ambiguous: 13.00 or 14.00
+      line 3: unreadable
+      line 4: unknown word: "FiveLak"
+      audited 5 lines: 4 listed
+
+      """
+    expect run_command("audit draft", input: input) == CommandResult { exit_code: 1, stdout }
   })
 }
 

@@ -1,7 +1,7 @@
 // Runs `check`.
 import server/scenarios { CommandResult, run_command, write_file }
 import ../amount { figures }
-import ../samples { english_text_with, in_english, without_also_lines }
+import ../samples { english_text_with, in_english, unfinished_english, without_also_lines }
 import ./tool { with_tool }
 
 test "check lists missing and ambiguous wording" with scenarios {
@@ -17,6 +17,20 @@ test "check lists missing and ambiguous wording" with scenarios {
       "missing: the word for rare",
       `ambiguous: 1,00,00,000.00 is "Rupees One Crore Only", but its wording could also mean 2,00,00,000.00`,
     ]
+  })
+}
+
+test "check lists a missing word, a missing run of words and a missing rule" with scenarios {
+  with_tool(() => {
+    write_file("draft", unfinished_english())
+    stdout = """
+      missing: the word for 13
+      missing: the words for #.big, where # is 100..999
+      missing: a rule in [number] for 1000..92233720368547758
+      tried 963 amounts: 568 withheld
+
+      """
+    expect run_command("check draft") == CommandResult { exit_code: 1, stdout }
   })
 }
 

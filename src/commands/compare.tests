@@ -45,6 +45,23 @@ test "compare lists a word that's mistyped or left out, though no boundary has i
   })
 }
 
+test "compare lists both amounts that share a word" with scenarios {
+  with_tool(() => {
+    write_file("draft", english_text_with([("Thirteen", "Fourteen")]))
+    stdout = """
+      0.13
+        old: Rupees Zero and Thirteen Paise Only
+        new: (withheld: its wording could also mean 0.14)
+      0.14
+        old: Rupees Zero and Fourteen Paise Only
+        new: (withheld: its wording could also mean 0.13)
+      compared 119 amounts: 2 changed
+
+      """
+    expect run_command("compare draft") == CommandResult { exit_code: 1, stdout }
+  })
+}
+
 test "compare lists a mistyped word that's only used for lakhs" with scenarios {
   with_tool(() => {
     var added = "[lakhs]\n1..19 = #.lakhs\n20..99 = \{count:number}\n[words]"

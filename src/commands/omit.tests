@@ -1,6 +1,6 @@
 // Runs `spell --omit`.
 import server/scenarios { CommandResult, run_command, write_file }
-import ../samples { english_text_with, hindi_text }
+import ../samples { english_text_with, hindi_text, tamil_text }
 import ./tool { with_tool }
 
 test "spell leaves out the words that --omit names" with scenarios {
@@ -19,6 +19,21 @@ test "spell leaves out the words that --omit names" with scenarios {
     write_file("hi", hindi_text)
     expect run_command("spell --omit only hi 150000 1.49")
       == CommandResult { stdout: "1,50,000.00\tएक लाख पचास हज़ार रुपये\n1.49\tएक रुपया और उनचास पैसे\n" }
+  })
+}
+
+test "spell words a Tamil cheque" with scenarios {
+  with_tool(() => {
+    write_file("ta", tamil_text)
+    stdout = """
+      500.00\tஐந்நூறு
+      1.50\tஒன்று மற்றும் ஐம்பது பைசா
+      0.01\tஒரு பைசா
+      21,250.00\tஇருபத்து ஓராயிரத்து இருநூற்று ஐம்பது
+
+      """
+    expect run_command("spell --omit rupees,only ta 500 1.50 0.01 21,250")
+      == CommandResult { stdout }
   })
 }
 
@@ -54,9 +69,10 @@ test "--omit keeps dashes, commas and the same letters in another word" with sce
 
 test "spell withholds a phrase that --omit would turn into another amount" with scenarios {
   with_tool(() => {
-    expect run_command("spell --omit lakh en 100000 150000 1") == CommandResult {
+    expect run_command("spell --omit lakh en 100000 150000 1 99999") == CommandResult {
       exit_code: 1,
-      stdout: "1.00\tRupees One Only\n",
+      stdout: "1.00\tRupees One Only\n"
+        + "99,999.00\tRupees Ninety Nine Thousand Nine Hundred Ninety Nine Only\n",
       stderr: "rupee-words: 1,00,000.00 is withheld: its wording reads back as 1.00\n"
         + "rupee-words: 1,50,000.00 is withheld: its wording doesn't read back\n",
     }

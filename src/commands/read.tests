@@ -20,6 +20,16 @@ test "read prints an amount only if the phrase has exactly one" with scenarios {
   })
 }
 
+test "read gives both meanings of a phrase that has also spellings" with scenarios {
+  with_tool(() => {
+    write_file("draft", english_text_with([("Thirteen", "Fourteen")]))
+    expect run_command("read draft 'Rs. Fourteen Lacs'") == CommandResult {
+      exit_code: 1,
+      stderr: "rupee-words: the phrase could mean 13,00,000.00 or 14,00,000.00\n",
+    }
+  })
+}
+
 test "read refuses a phrase with a direction mark" with scenarios {
   with_tool(() => {
     expect run_command("read en '{reordered_phrase}'") == CommandResult {

@@ -35,6 +35,22 @@ test "spell refuses a line that isn't an amount, and goes on" with scenarios {
   })
 }
 
+test "spell takes leading zeros and the largest amount, but no more, and no Western commas"
+    with scenarios {
+  with_tool(() => {
+    input = "007\n150,000\n\n92233720368547758.07\n92233720368547758.08\n1.005\n 99,99,999.9\r\n"
+    stdout = "7.00\tRupees Seven Only\n"
+      + "92,23,37,20,36,85,47,758.07\tRupees Nine Hundred Twenty Two Crore Thirty Three Lakh "
+      + "Seventy Two Thousand Thirty Six Crore Eighty Five Lakh Forty Seven Thousand "
+      + "Seven Hundred Fifty Eight and Seven Paise Only\n"
+      + "99,99,999.90\tRupees Ninety Nine Lakh Ninety Nine Thousand Nine Hundred Ninety Nine "
+      + "and Ninety Paise Only\n"
+    spelled = run_command("spell en", input: input)
+    expect spelled.exit_code == 1 and spelled.stdout == stdout
+    expect spelled.stderr.contains("Indian places")
+  })
+}
+
 test "spell withholds a phrase, says why, and goes on" with scenarios {
   with_tool(() => {
     write_file("draft", english_text_with([("lakh = Lakh", "lakh ="), ("Seventy", "Sixty")]))
