@@ -14,23 +14,15 @@
 
 ## Other rules
 - One language is one grammar file. Two files, or two versions of one file, aren't checked against each other.
-- Wording is the same if it differs only in case, spaces, dashes, commas, invisible characters or encoding. Look-alikes, such as x and the Cyrillic х, stay different words.
+- Wording is the same if it differs only in case, spaces, dashes, commas, invisible characters or encoding. Any script's comma is a comma, and a minus sign is a dash. Unicode's formatting characters and blank symbols, such as the empty braille cell, count as invisible.
+- A Malayalam chillu or a Bengali khanda ta counts as its consonant with a virama, which is how older text encodes it. A Greek iota counts as an iota subscript, since they have one capital. So "αί" and "άι" are the same wording.
 - When two amounts share a wording by ordinary lines, neither keeps it. If it takes an `also` line to read one's phrase as the other, only the one that would print that phrase is withheld.
 - No amount is negative. `read` ignores dashes, so it takes "Rupees -Five Only" as 5.00.
-- Any well-formed grammar is used, with no approval and no end marker.
-- An amount is rupees in ASCII digits, with at most two decimal places. Commas are optional, but have to be in the Indian places.
-- The largest amount is 92,23,37,20,36,85,47,758.07, which is all that the C module's 64-bit paise can hold.
-- A line of `spell`'s input that isn't an amount, even a blank one, is reported, and the other lines are still spelled.
 - An irregular form doesn't cancel its number's regular wording, which `read` still accepts and no other amount may use.
-- A malformed line makes the whole grammar unusable. A missing word or rule stops only the phrases that need it.
 - A word can't be invisible, or hold a control character or any of the twelve direction marks.
 - The spaces in a placeholder may be of any kind, such as tabs and no-break spaces. Its question marks and quotes are only the ASCII ones.
-- Any script's comma is a comma, and a minus sign is a dash. Unicode's formatting characters and blank symbols, such as the empty braille cell, count as invisible.
-- A Malayalam chillu or a Bengali khanda ta counts as its consonant with a virama, which is how older text encodes it.
-- A Greek iota counts as an iota subscript, since they have one capital. So "αί" and "άι" are the same wording.
-- `check` and `compare` both try the grouping boundaries, the smallest amount whose wording calls for each word, and the smallest that lacks each word, run of words or rule that `check` lists as missing. Each amount is tried and counted once, in rising order.
-- An amount calls for a word even if it's withheld for some other reason. It lacks a run of words if it calls for any one of them, by whichever rule.
-- `check` also tries every amount below two rupees, the round sums that README.md gives, and each rule with its first hundred counts.
+- `check` and `compare` try and count each amount once, in rising order. Besides those that README.md gives, `check` tries every amount below two rupees, and each rule with its first hundred counts.
+- When they choose the smallest amount for a word, one that's withheld for some other reason still counts. A run of words that `check` lists as one gap gets one amount, the smallest that calls for any of them, by whichever rule.
 - An ambiguous phrase is reported with two of its meanings, though it may have more.
 - The grouping boundaries are each power of ten and each end of a rule's range, in rupees, with a paisa and a rupee to either side. They also have an amount for the lowest and the highest number that each rule words, wherever it stands, as in the paise or the lakhs.
 - `compare` counts any difference as a change, even in case or spacing.
