@@ -29,8 +29,8 @@ type Repeat = (FormId, Demand)
 fn starts_lower(a: Repeat, b: Repeat) -> Bool { a.1.lowest() < b.1.lowest() }
 
 // New numbers are followed at once, in the order of the file, which gives `check` the order of its
-// gaps. A repeat can only lead to smaller amounts for the same needs, so those wait, and the
-// smallest go first. In the order of the file, each of exponentially many could beat the last.
+// gaps. A repeat adds no need, though it may give one a smaller amount. Repeats wait, and the
+// smallest go first, since otherwise each of exponentially many could be better than the last.
 pub fn Needs.of(grammar: Grammar) -> Needs {
   var needs = Needs { grammar }, repeats = Heap<Repeat>()
   needs.follow_form(grammar.amounts, Demand.for_every_amount(), edit repeats)

@@ -64,7 +64,7 @@ fn begins_with(letters: [u8], prefix: [u8]) -> Bool {
 pub data Spelling {
   key: Text,
   word: Word,
-  is_printed: Bool,  // an also line's isn't, though it's read like any other
+  is_printed: Bool,  // false for an also line, which is only read
 }
 
 // Reading tries the spellings in order, which decides the two meanings that it reports of a phrase
